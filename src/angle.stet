@@ -1,0 +1,81 @@
+// Angles in whole arcseconds, and the differences between them.
+
+pub const degree = 3600
+pub const quarter_turn = 90 * degree
+pub const half_turn = 180 * degree
+pub const turn = 360 * degree
+
+// A position around a circle, such as a right ascension or a longitude.
+pub type Angle = Int where -turn <= it <= turn
+
+// An angle from an equator, such as a declination or a site's latitude.
+pub type Latitude = Int where -quarter_turn <= it <= quarter_turn
+
+// The short way from one angle to another. Exactly half a turn counts as positive.
+pub type Difference = Int where -half_turn < it <= half_turn
+
+// Adds or removes whole turns, to leave at most half a turn either way.
+pub fn wrap(arcseconds: Int) -> Difference {
+  claim never panics
+  claim (arcseconds - result) % 1_296_000 == 0
+
+  forward = arcseconds.floor_mod(turn)
+  if forward > half_turn { forward - turn } else { forward }
+}
+
+// Returns `a - b`, wrapped.
+pub fn difference(a: Angle, b: Angle) -> Difference {
+  claim (a - b - result) % 1_296_000 == 0
+
+  // It never goes the long way around.
+  claim every turns: Int { result.abs() <= (a - b + turns * 1_296_000).abs() }
+
+  wrap(a - b)
+}
+
+// Rounds to whole arcseconds, and wraps.
+pub fn nearest(arcseconds: F64) -> Difference {
+  wrap(arcseconds.round().to_int() else panic("an angle that was worked out is finite"))
+}
+
+pub fn radians(arcseconds: Int) -> F64 { (F64(arcseconds) / F64(degree)).to_radians() }
+
+pub fn arcseconds(radians: F64) -> F64 { radians.to_degrees() * F64(degree) }
+
+// The unit of the first part of an angle that's written with colons.
+pub table Unit | arcseconds: Int {
+  degrees      | degree
+  hours        | 15 * degree
+}
+
+// Reads decimal degrees, such as "-7.407", or sixtieths of `unit`, such as "-07:24:25.2" or
+// "07:24.4", to the nearest arcsecond.
+pub fn parse(text: Str, unit: Unit) -> Angle? {
+  is_negative = text.starts_with("-")
+  parts =
+    (if is_negative { text.trim_prefix("-") } else { text.trim_prefix("+") }).split(':').list()
+  size = match parts {
+    [degrees] => try decimal(degrees) * F64(degree)
+    [units, minutes] => (try whole(units) + try sixtieths(decimal(minutes))) * F64(unit.arcseconds)
+    [units, minutes, seconds] => {
+      fraction = try sixtieths(try whole(minutes) + try sixtieths(decimal(seconds)))
+      (try whole(units) + fraction) * F64(unit.arcseconds)
+    }
+    else => return none
+  }
+
+  rounded = try size.round().to_int(0, turn)
+  if is_negative { -rounded } else { rounded }
+}
+
+fn decimal(text: Str) -> F64? {
+  if text.bytes.all(byte => byte.is_digit() or byte == '.') { text.to_float() } else { none }
+}
+
+fn whole(text: Str) -> F64? {
+  if text.has('.') { none } else { decimal(text) }
+}
+
+fn sixtieths(count: F64?) -> F64? {
+  if count is some(n) and n < 60.0 { n / 60.0 } else { none }
+}
