@@ -1,0 +1,127 @@
+// Reads the astronomer's sightings from CSV.
+import csv
+import time
+import ./angle { Angle, Latitude }
+import ./sky { Air, Celsius, Hectopascals, LocalPosition, Position, Site }
+
+// The side of the pier that the tube is on, as ASCOM names it. On the west, the mount has swung
+// through the pole. A mount that never flips is always on the east.
+pub type PierSide = east | west
+
+pub data Sighting {
+  line: Int,
+  name: Text,
+  site: Site,
+  air: Air,
+  star: LocalPosition,   // The catalogue's position, before refraction.
+  mount: LocalPosition,  // Where the mount thought it pointed.
+  pier: PierSide,
+}
+
+pub fn Sighting.altitude(self) -> Int { @site.altitude(@star) }
+
+pub fn Sighting.is_below_horizon(self) -> Bool { @altitude() < 0 }
+
+pub data InvalidInput { message: Text }
+
+InvalidInput is Shown {
+  fn text(self) -> Text { @message }
+}
+
+table Column  | is_required: Bool | expected: Str {
+  time        | true              | "a time with its zone, such as 2027-01-06T21:30:00Z"
+  latitude    | true              | "degrees or D:M:S, from -90 to 90"
+  longitude   | true              | "degrees or D:M:S, from -360 to 360"
+  star_ra     | true              | "degrees from 0 to 360, or H:M:S"
+  star_dec    | true              | "degrees or D:M:S, from -90 to 90"
+  mount_ra    | true              | "degrees from 0 to 360, or H:M:S"
+  mount_dec   | true              | "degrees or D:M:S, from -90 to 90"
+  star        | false             | "a name"
+  pier        | false             | "east or west"
+  pressure    | false             | "hectopascals, from 0 to 1200"
+  temperature | false             | "degrees Celsius, from -100 to 100"
+}
+
+pub fn parse(text: Str) -> List<Sighting> {
+  read_rows(text) catch csv.ParseError(e) { fail InvalidInput { message: "{e}" } }
+}
+
+fn read_rows(text: Str) -> List<Sighting> {
+  var reader = csv.named_reader(text, ','), sightings = List<Sighting>()
+  reader.rename_columns(name => name.trim().lower_ascii())
+  check_header(reader.names)
+  while reader.next() { sightings.push(read_sighting(reader)) }
+  sightings
+}
+
+// An unknown column is refused, since a misspelled optional one would quietly change the model.
+fn check_header(names: [Text]) {
+  if Column.all.first_where(c => c.is_required and not names.has(c.name)) is some(missing) {
+    fail InvalidInput { message: "the header has no {missing.name} column" }
+  }
+
+  if names.first_where(name => Column.from_name(name) is none) is some(unknown) {
+    known = Column.all.map(column => column.name).join(", ")
+    fail InvalidInput { message: "the column \"{unknown}\" isn't one of {known}" }
+  }
+}
+
+fn read_sighting(row: csv.Reader) -> Sighting {
+  moment = read_cell(row, :time, cell => time.parse(cell))
+  site = Site {
+    latitude: read_cell(row, :latitude, parse_latitude),
+    longitude: read_cell(row, :longitude, cell => angle.parse(cell, :degrees)),
+  }
+
+  sidereal_time = site.sidereal_time(moment)
+  Sighting {
+    line: row.line,
+    name: cell_text(row, :star),
+    site,
+    air: read_air(row),
+    star: read_position(row, :star_ra, :star_dec).local(sidereal_time),
+    mount: read_position(row, :mount_ra, :mount_dec).local(sidereal_time),
+    pier: read_cell(row, :pier, parse_pier_side),
+  }
+}
+
+fn read_position(row: csv.Reader, right_ascension: Column, declination: Column) -> Position {
+  Position {
+    right_ascension: read_cell(row, right_ascension, parse_right_ascension),
+    declination: read_cell(row, declination, parse_latitude),
+  }
+}
+
+fn read_air(row: csv.Reader) -> Air {
+  var air = Air {}
+  if not cell_text(row, :pressure).is_empty() {
+    air.pressure = read_cell(row, :pressure, cell => Hectopascals.of(try cell.to_float()))
+  }
+
+  if not cell_text(row, :temperature).is_empty() {
+    air.temperature = read_cell(row, :temperature, cell => Celsius.of(try cell.to_float()))
+  }
+
+  air
+}
+
+// An optional column that's left out reads as blank.
+fn cell_text(row: csv.Reader, column: Column) -> Str { (row.get(column.name) else "").trim() }
+
+fn read_cell<T: Plain>(row: csv.Reader, column: Column, parse_cell: fn(Str) -> T?) -> T {
+  cell = cell_text(row, column)
+  parse_cell(cell) else fail InvalidInput {
+    message: "line {row.line}: {column.name} is \"{cell}\", but has to be {column.expected}",
+  }
+}
+
+fn parse_latitude(cell: Str) -> Latitude? { Latitude.of(try angle.parse(cell, :degrees)) }
+
+fn parse_right_ascension(cell: Str) -> Angle? {
+  right_ascension = try angle.parse(cell, :hours)
+  if right_ascension >= 0 { right_ascension } else { none }
+}
+
+fn parse_pier_side(cell: Str) -> PierSide? {
+  if cell.is_empty() { :east } else { PierSide.from_name(cell.lower_ascii()) }
+}

@@ -1,0 +1,55 @@
+const header = "time,latitude,longitude,star_ra,star_dec,mount_ra,mount_dec"
+
+// Sidereal time at Greenwich was then 463,456 arcseconds.
+const row = "1987-04-10T19:21:00Z,51.5,0,359.9,20,0.1,20.5"
+
+fn problem(text: Str) -> Text {
+  _ = parse(text) catch e { return e.message }
+  "no problem"
+}
+
+test "a row with just the required columns" {
+  [sighting] = parse("{header}\n{row}\n") else panic("there's one row")
+  expect sighting == Sighting {
+    line: 2,
+    name: "",
+    site: Site { latitude: 185_400, longitude: 0 },
+    air: Air { pressure: 1010.0, temperature: 10.0 },
+    star: LocalPosition { hour_angle: 463_816, declination: 72_000 },
+    mount: LocalPosition { hour_angle: 463_096, declination: 73_800 },
+    pier: :east,
+  }
+}
+
+test "optional columns, spaces, capitals, blank lines and a spreadsheet's line endings" {
+  text =
+    "\u{feff}Star, Pier ,pressure,temperature,{header}\r\n\r\nVega, West,800,-5,{row}\r\n,,,,{row}"
+  [full, blank] = parse(text) else panic("there are two rows")
+  expect full.line == 3 and full.name == "Vega" and full.pier == :west
+  expect full.air == Air { pressure: 800.0, temperature: -5.0 }
+  expect blank.pier == :east and blank.air == Air {}
+}
+
+test "colons mean hours in a right ascension, and a time may have any zone" {
+  other = "1987-04-10T21:21:00+02:00,51:30,0,23:59:36,+20:00:00,00:00:24,20:30"
+  expect parse("{header}\n{other}") == parse("{header}\n{row}")
+}
+
+test "a wrong header is refused" {
+  expect problem("") == "the header has no time column"
+  expect problem(header.replace(",mount_dec", "")) == "the header has no mount_dec column"
+  expect problem("{header},peir").starts_with(`the column "peir" isn't one of time, latitude,`)
+  expect problem("{header},Time") != "no problem"
+}
+
+test "a wrong cell is refused, with its line and column" {
+  expect problem("{header}\n{row}\n{row.replace("51.5", "90.1")}")
+    == `line 3: latitude is "90.1", but has to be degrees or D:M:S, from -90 to 90`
+  expect problem("{header}\n{row.replace("Z", "")}").starts_with("line 2: time is")
+  expect problem("{header}\n{row.replace("359.9", "-1")}").starts_with("line 2: star_ra is")
+  expect problem("{header}\n{row.replace("20.5", "")}").starts_with("line 2: mount_dec is")
+  expect problem("{header},pier\n{row},north").starts_with("line 2: pier is")
+  expect problem("{header},pressure\n{row},101325").starts_with("line 2: pressure is")
+  expect problem("{header},temperature\n{row},-273").starts_with("line 2: temperature is")
+  expect problem("{header}\n{row},1").contains("line 2")
+}
