@@ -38,6 +38,8 @@ pub fn nearest(arcseconds: F64) -> Difference {
   wrap(arcseconds.round().to_int() else panic("an angle that was worked out is finite"))
 }
 
+pub fn from_radians(radians: F64) -> Difference { nearest(arcseconds(radians)) }
+
 pub fn radians(arcseconds: Int) -> F64 { (F64(arcseconds) / F64(degree)).to_radians() }
 
 pub fn arcseconds(radians: F64) -> F64 { radians.to_degrees() * F64(degree) }

@@ -58,7 +58,7 @@ fn Site.to_horizon(self) -> Quat<F64> {
 
 // Returns the altitude before refraction.
 pub fn Site.altitude(self, star: LocalPosition) -> Difference {
-  angle.nearest(angle.arcseconds(latitude_of(@to_horizon().rotate(star.direction()))))
+  angle.from_radians(latitude_of(@to_horizon().rotate(star.direction())))
 }
 
 // Returns the direction in which a star is seen, once the air has lifted it toward the zenith.

@@ -1,0 +1,78 @@
+// The six-term model: where a mount really points, given what it reads.
+import arrays
+import vectors { Vec3, vec3 }
+import extra/dual { Elementary }
+import extra/space { Quat }
+import ./angle
+import ./sightings { Sighting }
+import ./sky
+
+pub const term_count = 6
+
+pub table Term      | code: Str | meaning: Str {
+  hour_angle_index  | "IH"      | "index error in hour angle"
+  declination_index | "ID"      | "index error in declination"
+  collimation       | "CH"      | "collimation error"
+  non_perpendicular | "NP"      | "axes not perpendicular"
+  polar_azimuth     | "MA"      | "polar axis east of the north pole"
+  polar_elevation   | "ME"      | "polar axis below the north pole"
+}
+
+// A value for each Term, in that order and in arcseconds.
+pub type Terms = [F64; term_count]
+
+pub const perfect_mount: Terms = [0.0; term_count]
+
+// A sighting above the horizon, corrected for refraction and ready to be fitted.
+pub type Observation {
+  hour_axis: F64,  // What the mount's two axes read, in radians.
+  declination_axis: F64,
+  // Turns the refracted star to x, with y to its east and z to its north.
+  to_star_frame: Quat<F64>,
+}
+
+pub fn Observation.new(sighting: Sighting) -> Observation {
+  proved require not sighting.is_below_horizon()
+
+  star = sighting.site.refracted(sighting.star, sighting.air)
+  hour_angle = angle.radians(sighting.mount.hour_angle)
+  declination = angle.radians(sighting.mount.declination)
+  half_turn = angle.radians(angle.half_turn)
+  (hour_axis, declination_axis) = match sighting.pier {
+    :east => (hour_angle, declination)
+    :west => (hour_angle + half_turn, half_turn - declination)
+  }
+
+  to_star_frame = Quat.from_euler(:yzx, sky.latitude_of(star), -sky.longitude_of(star), 0.0)
+  Observation { hour_axis, declination_axis, to_star_frame }
+}
+
+// Returns where a mount with these terms points, in the star's frame. It follows the mount's parts
+// from the tube to the ground by exact rotations, so it holds at the pole and for large errors.
+fn Observation.pointing<T: Elementary>(self, terms: [T; term_count]) -> Vec3<T> {
+  [ih, id, ch, np, ma, me] = arrays.map(terms, term => term * angle.radians(1))
+  optical_axis = vec3(ch.cos(), -ch.sin(), T(0.0))
+  axes = Quat.from_euler(:zxy, -(ih + @hour_axis), np, -(id + @declination_axis))
+  polar_axis = Quat.from_euler(:xyz, -ma, -me, T(0.0))
+  to_star_frame = Quat { parts: arrays.map(@to_star_frame.parts, part => T(part)) }
+  to_star_frame.rotate(polar_axis.rotate(axes.rotate(optical_axis)))
+}
+
+// Returns the chord from the star to where the model points, scaled to arcseconds. For a small
+// miss, y is how far east it is and z how far north. Unlike two angles, a chord is smooth however
+// wild the miss, so with dual numbers it always gives usable rows of the Jacobian.
+pub fn Observation.miss<T: Elementary>(self, terms: [T; term_count]) -> Vec3<T> {
+  (@pointing(terms) - vec3(T(1.0), T(0.0), T(0.0))).scale(T(angle.arcseconds(1.0)))
+}
+
+// How far from the star the model points, on the sky and in whole arcseconds.
+pub data Residual { east: angle.Difference, north: angle.Difference, total: angle.Difference }
+
+pub fn Observation.residual(self, terms: Terms) -> Residual {
+  pointing = @pointing(terms)
+  Residual {
+    east: angle.from_radians(sky.longitude_of(pointing)),
+    north: angle.from_radians(sky.latitude_of(pointing)),
+    total: angle.from_radians(space.angle_between(pointing, vec3(1.0, 0.0, 0.0))),
+  }
+}
