@@ -1,0 +1,78 @@
+// Fits the model's terms to observations, by Gauss-Newton steps.
+import arrays
+import extra/dual { Dual }
+import ./model { Observation, Terms, term_count }
+import ./normal_equations { NormalEquations, Solution }
+
+pub const min_sightings = 2 * term_count
+
+pub type Refusal = too_few(remaining: Int) | undetermined | no_convergence
+
+Refusal is Shown {
+  fn text(self) -> Text {
+    match self {
+      :too_few(remaining) =>
+        "a fit needs {min_sightings} usable sightings, and there are {remaining}"
+      :undetermined => "the sightings can't tell the terms apart: spread them over more of the sky"
+      :no_convergence => "the terms don't settle: check the sightings' units and pier sides"
+    }
+  }
+}
+
+// Each uncertainty is one standard deviation.
+pub data Fit { terms: Terms, uncertainties: Terms }
+
+// A fit has converged once no term moves by this many arcseconds in a step.
+const tolerance = 0.001
+const max_steps = 100
+
+// Finds the terms that make the sum of the squared misses least, searching from `start`.
+pub fn least_squares(observations: [Observation], start: Terms) -> Fit {
+  proved require observations.size >= min_sightings
+
+  var terms = start
+  for _ in 0..max_steps {
+    step = step_from(terms, observations, _ => 1.0)
+    terms = moved(terms, step)
+    if is_negligible(step) {
+      // Each observation measures two angles, and each term uses one of those up.
+      degrees_of_freedom = 2 * observations.size - term_count
+      variance = sum_of_squares(observations, terms) / F64(degrees_of_freedom)
+      return Fit { terms, uncertainties: arrays.map(step.variances, v => (v * variance).sqrt()) }
+    }
+  }
+
+  fail Refusal.no_convergence
+}
+
+pub fn sum_of_squares(observations: [Observation], terms: Terms) -> F64 {
+  observations.sum(observation => observation.miss(terms).length_squared())
+}
+
+// Solves for the change in the terms that would be best if the model were linear. `weight_of` is
+// given the size of an observation's miss.
+fn step_from(
+  terms: Terms,
+  observations: [Observation],
+  weight_of: fn(F64) -> F64,
+) -> Solution<term_count> {
+  variables = Dual.variables(terms)
+  var equations = NormalEquations.new<term_count>()
+  for observation in observations {
+    miss = observation.miss(variables)
+    weight = weight_of(miss.to_f64().length())
+    for part in [miss.x, miss.y, miss.z] { equations.add(part.d, -part.v, weight) }
+  }
+
+  equations.solve() else fail Refusal.undetermined
+}
+
+fn moved(terms: Terms, step: Solution<term_count>) -> Terms {
+  var next = terms
+  for at in 0..term_count { next[at] += step.unknowns[at] }
+  next
+}
+
+fn is_negligible(step: Solution<term_count>) -> Bool {
+  step.unknowns.all(change => change.abs() < tolerance)
+}

@@ -1,0 +1,61 @@
+import arrays
+import ./angle
+import ./made_up { Night }
+import ./sightings { Sighting }
+import ./sky
+
+fn fit_all(made: [Sighting]) -> Fit {
+  observations = made_up.observations(made)
+  if observations.size < min_sightings { panic("the test makes enough") }
+  least_squares(observations, model.perfect_mount)
+}
+
+// Up to two and a half degrees, which is far more than a first-order model could fit.
+type TermSize = Int where -9000 <= it <= 9000
+
+test "known terms are found from anywhere on Earth, up to the rounding of the readings" (
+  seed: u64,
+  latitude: angle.Latitude,
+  sizes: [TermSize; 6],
+) {
+  known = arrays.map(sizes, size => F64(size))
+  fit = fit_all(Night { seed, latitude, terms: known, count: 60 }.sightings())
+  for at in 0..term_count { expect fit.terms[at].is_near(known[at], 1.0) }
+}
+
+test "no change to a term makes the sum of squares smaller" (seed: u64, flips: Bool) {
+  made = Night { seed, flips, noise: 30.0 }.sightings()
+  (observations, best) = (made_up.observations(made), fit_all(made).terms)
+  for at in 0..term_count {
+    var other = copy best
+    other[at] += each(-0.01, 0.01)
+    expect sum_of_squares(observations, other) > sum_of_squares(observations, best)
+  }
+}
+
+test "the uncertainties match how far the terms scatter over many nights" {
+  nights = 600
+  var squared_errors = [0.0; term_count]
+  for seed in 0..nights {
+    fit = fit_all(Night { seed: u64(seed), count: 12, noise: 20.0 }.sightings())
+    for at in 0..term_count {
+      squared_errors[at] += ((fit.terms[at] - made_up.terms[at]) / fit.uncertainties[at]).powi(2)
+    }
+  }
+
+  // With 18 degrees of freedom, Student's t has a variance of 18 / 16.
+  expect (squared_errors.sum() / F64(nights * term_count)).is_near(1.125, 0.1)
+  expect squared_errors.all(sum => (sum / F64(nights)).is_near(1.125, 0.25))
+}
+
+test "sightings of one place, or along one declination, are refused" {
+  made = Night { flips: false }.sightings()
+  expect fit_all(List.filled(20, made[0])) fails :undetermined
+
+  along = made.map(sighting => {
+    at = sky.LocalPosition { ..sighting.star, declination: 60 * angle.degree }
+    Sighting { ..sighting, star: at, mount: at }
+  })
+
+  expect fit_all(along) fails :undetermined
+}
