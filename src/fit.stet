@@ -45,6 +45,30 @@ pub fn least_squares(observations: [Observation], start: Terms) -> Fit {
   fail Refusal.no_convergence
 }
 
+// Finds terms that suit most of the observations, by least squares in which each one counts for
+// less the further it lies beyond the median miss (Cauchy's weights). A plain fit bends toward
+// wrong stars, so that two or three of them can hide one another and make good sightings look bad.
+//
+// These terms only serve to find outliers, so they're used even if they haven't quite converged.
+pub fn robust_terms(observations: [Observation]) -> Terms {
+  proved require observations.size >= min_sightings
+
+  var terms = model.perfect_mount
+  for _ in 0..max_steps {
+    typical = median(observations.map(observation => observation.miss(terms).length()))
+
+    // Readings are in whole arcseconds, so a smaller scale would only weigh their rounding.
+    scale = 2.0 * max(typical, 1.0)
+    step = step_from(terms, observations, miss => 1.0 / (1.0 + (miss / scale).powi(2)))
+    terms = moved(terms, step)
+    if is_negligible(step) { break }
+  }
+
+  terms
+}
+
+fn median(sizes: [F64]) -> F64 { sizes.sorted_by(size => size)[sizes.size / 2] }
+
 pub fn sum_of_squares(observations: [Observation], terms: Terms) -> F64 {
   observations.sum(observation => observation.miss(terms).length_squared())
 }

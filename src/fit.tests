@@ -59,3 +59,13 @@ test "sightings of one place, or along one declination, are refused" {
 
   expect fit_all(along) fails :undetermined
 }
+
+test "the robust terms ignore wrong stars that ruin a plain fit" {
+  var made = Night { noise: 5.0 }.sightings()
+  for at in 0..5 { made[at].mount.declination += 3 * angle.degree }
+  observations = made_up.observations(made)
+  if observations.size < min_sightings { panic("the test makes enough") }
+  (robust, plain) = (robust_terms(observations), fit_all(made).terms)
+  for at in 0..term_count { expect robust[at].is_near(made_up.terms[at], 10.0) }
+  expect not plain[1].is_near(made_up.terms[1], 100.0)
+}
