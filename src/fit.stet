@@ -6,13 +6,11 @@ import ./normal_equations { NormalEquations, Solution }
 
 pub const min_sightings = 2 * term_count
 
-pub type Refusal = too_few(remaining: Int) | undetermined | no_convergence
+pub type Refusal = undetermined | no_convergence
 
 Refusal is Shown {
   fn text(self) -> Text {
     match self {
-      :too_few(remaining) =>
-        "a fit needs {min_sightings} usable sightings, and there are {remaining}"
       :undetermined => "the sightings can't tell the terms apart: spread them over more of the sky"
       :no_convergence => "the terms don't settle: check the sightings' units and pier sides"
     }

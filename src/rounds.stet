@@ -1,0 +1,98 @@
+// Decides which sightings to trust, by throwing out outliers and refitting until none are left.
+import ./angle
+import ./fit { Fit, min_sightings }
+import ./model { Observation, Terms }
+import ./sightings { Sighting }
+
+pub type Verdict = kept | below_horizon | outlier(round: Int)
+
+pub type Entry { pub readonly sighting: Sighting, pub readonly verdict: Verdict }
+  claim (@verdict is :below_horizon) == (@sighting.altitude() < 0)
+
+fn Entry.new(sighting: Sighting) -> Entry {
+  Entry { sighting, verdict: if sighting.is_below_horizon() { :below_horizon } else { :kept } }
+}
+
+pub fn Entry.is_kept(self) -> Bool { @verdict is :kept }
+
+// Returns none for a sighting below the horizon, whose refraction is unknown.
+pub fn Entry.observation(self) -> Observation? {
+  if @verdict is :below_horizon { none } else { Observation(@sighting) }
+}
+
+spec fn kept_count(entries: [Entry]) -> Int { entries.count(entry => entry.verdict is :kept) }
+
+pub fn kept_observations(entries: [Entry]) -> List<Observation> {
+  claim result.size == kept_count(entries)
+
+  entries.filter_map(entry => if entry.is_kept() { entry.observation() } else { none })
+}
+
+pub data Outcome { entries: List<Entry>, rounds: Int, fit: Fit }
+
+pub data TooFew { entries: List<Entry> }
+
+pub fn settle(sightings: [Sighting]) -> Outcome {
+  claim terminates
+  claim if succeeds { 1 <= result.rounds <= sightings.size }
+  claim if succeeds { kept_count(result.entries) >= 12 }
+
+  // Every sighting is accounted for, in order.
+  claim if succeeds {
+    result.entries.size == sightings.size
+      and every at in 0..sightings.size { identical(result.entries[at].sighting, sightings[at]) }
+  }
+
+  var entries = sightings.map(sighting => Entry(sighting)), round = 1
+  loop {
+    decreases kept_count(entries)
+    invariant 1 <= round <= sightings.size + 1 - kept_count(entries)
+
+    observations = kept_observations(entries)
+    if observations.size < min_sightings { fail TooFew { entries } }
+    terms = fit.robust_terms(observations)
+    limit = outlier_limit(observations.map(observation => observation.residual(terms).total))
+    if throw_out(edit entries, terms, limit, round) == 0 {
+      return Outcome { entries, rounds: round, fit: fit.least_squares(observations, terms) }
+    }
+
+    round += 1
+  }
+}
+
+const medians_to_an_outlier = 7
+
+// In arcseconds. Rounding alone can leave a residual of one or two, even when the median is zero.
+const smallest_limit = 5
+
+// Returns the largest residual that isn't far beyond the rest.
+fn outlier_limit(residuals: [angle.Difference]) -> Int {
+  require not residuals.is_empty()
+
+  max(medians_to_an_outlier * residuals.sorted()[residuals.size / 2], smallest_limit)
+}
+
+// Marks each kept entry whose residual is over the limit, and returns how many there were.
+fn throw_out(edit entries: List<Entry>, terms: Terms, limit: Int, round: Int) -> Int {
+  claim entries.size == (old entries).size
+  claim every at in 0..entries.size { identical(entries[at].sighting, (old entries)[at].sighting) }
+
+  // What was rejected or thrown out stays that way.
+  claim every at in 0..entries.size {
+    if (old entries)[at].verdict is not :kept { entries[at].verdict == (old entries)[at].verdict }
+  }
+
+  claim result >= 0 and kept_count(entries) == kept_count(old entries) - result
+
+  var count = 0
+  for edit entry in entries {
+    if entry.is_kept()
+        and entry.observation() is some(seen)
+        and seen.residual(terms).total > limit {
+      entry.verdict = :outlier(round)
+      count += 1
+    }
+  }
+
+  count
+}

@@ -1,0 +1,104 @@
+import extra/space
+import ./made_up { Night }
+import ./sky { LocalPosition }
+
+fn lines_with(entries: [Entry], is_wanted: fn(Verdict) -> Bool) -> List<Int> {
+  entries.filter(entry => is_wanted(entry.verdict)).map(entry => entry.sighting.line)
+}
+
+fn Outcome.outlier_lines(self) -> List<Int> { lines_with(@entries, it => it is :outlier(_)) }
+
+// Returns a sighting whose star has this altitude, due south of a site at 50 degrees north.
+fn at_altitude(like: Sighting, altitude: Int) -> Sighting {
+  at = LocalPosition { hour_angle: 0, declination: altitude - 40 * angle.degree }
+  Sighting { ..like, line: 99, star: at, mount: at, air: sky.Air { pressure: 0.0 } }
+}
+
+test "a good night keeps everything, in one round" {
+  outcome = settle(Night { seed: u64(each(0..20)), noise: each(0.0, 15.0) }.sightings())
+  expect outcome.rounds == 1 and outcome.entries.all(entry => entry.is_kept())
+}
+
+test "twelve sightings are enough, and eleven aren't" {
+  expect settle(Night { count: 12 }.sightings()).rounds == 1
+  expect settle(Night { count: each(0, 1, 11) }.sightings()) fails TooFew { .. }
+}
+
+test "outliers and sightings below the horizon don't count toward the twelve" {
+  var made = Night { count: 12 }.sightings()
+  if each(true, false) {
+    made[3].mount.declination += 3600
+  } else {
+    made[3] = at_altitude(made[3], -1)
+  }
+
+  expect settle(made) fails TooFew { .. }
+}
+
+test "a star on the horizon is used, and one an arcsecond below it changes nothing" {
+  made = Night { terms: model.perfect_mount, noise: 10.0 }.sightings()
+  expect settle(made + [at_altitude(made[0], 0)]).entries[30].verdict == :kept
+
+  below =
+    settle(made + [at_altitude(made[0], each(-1, -5 * angle.degree - 396, -50 * angle.degree))])
+  expect below.entries[30].verdict == :below_horizon
+  expect below.fit == settle(made).fit
+}
+
+// The mount may read anything at all for up to a fifth of the sightings.
+test "wrong stars are thrown out, and the model is that of the good ones" (
+  seed: u64,
+  flips: Bool,
+  readings: [LocalPosition?; 8],
+) {
+  var made = Night { seed, flips, count: 40, noise: 10.0 }.sightings()
+  var good = copy made[8..], wrong_lines = List<Int>()
+  for at, reading in readings {
+    if reading is some(wrong)
+        and space.angle_between(wrong.direction(), made[at].mount.direction())
+          > angle.radians(600) {
+      made[at].mount = wrong
+      wrong_lines.push(made[at].line)
+    } else {
+      good.push(made[at])
+    }
+  }
+
+  (outcome, expected) = (settle(made), settle(good).fit)
+  expect outcome.outlier_lines() == wrong_lines
+  for at in 0..model.term_count {
+    expect outcome.fit.terms[at].is_near(expected.terms[at], 0.01)
+    expect outcome.fit.uncertainties[at].is_near(expected.uncertainties[at], 0.01)
+  }
+}
+
+test "three wrong stars among fifteen don't hide one another" {
+  var made = Night { seed: u64(each(0..20)), count: 15, noise: 10.0 }.sightings()
+  for at in 0..3 { made[at].mount.declination += 1800 }
+  expect settle(made).outlier_lines() == [2, 3, 4]
+}
+
+test "a smaller outlier shows once the larger ones are gone" {
+  var made = Night { count: 40, noise: 10.0 }.sightings()
+  for at in 0..14 {
+    made[at].mount.declination += if at % 2 == 0 { 9000 } else { -9000 }
+  }
+
+  made[20].mount.declination += 80  // This puts it between the first limit and the second.
+  outcome = settle(made)
+  expect lines_with(outcome.entries, it => it == :outlier(1)).size == 14
+  expect lines_with(outcome.entries, it => it == :outlier(2)) == [22]
+  expect outcome.rounds == 3
+}
+
+test "the limit is seven medians, and at least five arcseconds" {
+  expect outlier_limit([900, 10, 12, 3, 11]) == 77
+  expect outlier_limit([0, 0, 0, 2]) == 5
+}
+
+test "any sightings at all are fitted or refused, without a panic" (
+  a: [Sighting; 14],
+  more: List<Sighting>,
+) {
+  _ = settle(more + a.list()) catch _ { return }
+}
