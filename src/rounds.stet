@@ -43,6 +43,12 @@ pub fn settle(sightings: [Sighting]) -> Outcome {
       and every at in 0..sightings.size { identical(result.entries[at].sighting, sightings[at]) }
   }
 
+  // The model comes from the kept sightings, and from no others.
+  claim if succeeds {
+    kept = kept_observations(result.entries)
+    identical(result.fit, fit.least_squares(kept, fit.robust_terms(kept)))
+  }
+
   var entries = sightings.map(sighting => Entry(sighting)), round = 1
   loop {
     decreases kept_count(entries)
@@ -69,6 +75,9 @@ const smallest_limit = 5
 fn outlier_limit(residuals: [angle.Difference]) -> Int {
   require not residuals.is_empty()
 
+  // The majority is never called an outlier.
+  claim 2 * residuals.count(residual => residual <= result) > residuals.size
+
   max(medians_to_an_outlier * residuals.sorted()[residuals.size / 2], smallest_limit)
 }
 
@@ -82,6 +91,7 @@ fn throw_out(edit entries: List<Entry>, terms: Terms, limit: Int, round: Int) ->
     if (old entries)[at].verdict is not :kept { entries[at].verdict == (old entries)[at].verdict }
   }
 
+  claim if result == 0 { identical(entries, old entries) }
   claim result >= 0 and kept_count(entries) == kept_count(old entries) - result
 
   var count = 0
