@@ -1,0 +1,70 @@
+// These tests run the real main on a simulated machine.
+import server/scenarios { CommandResult, run_command }
+
+// The example was made up outside this program, for a mount whose terms are 310, -240, 95, -60, 180
+// and -420, with 8 arcseconds of noise. Castor is half a degree off, and Antares hadn't risen.
+const example: Str = embed "../examples/sightings.csv"
+const example_report: Str = embed "../examples/report.txt"
+
+fn with_tool(scene: fn()) {
+  scenarios.run(main, autostart: false, files: [("night.csv", example)], scene)
+}
+
+fn first_lines(count: Int) -> Text { example.lines()[..count].join("\n") }
+
+fn failure(exit_code: u8, message: Str) -> CommandResult {
+  CommandResult { exit_code, stderr: "pointing: {message}\n" }
+}
+
+test "the example is reported, from a file or standard input" with scenarios {
+  with_tool(() => {
+    expect run_command("night.csv") == CommandResult { stdout: example_report }
+    expect run_command("-", input: example) == CommandResult { stdout: example_report }
+  })
+}
+
+test "too few sightings are refused, with what became of the others" with scenarios {
+  with_tool(() => {
+    expect run_command("-", input: first_lines(1))
+      == failure(1, "a fit needs 12 sightings, and only 0 can be used")
+    expect run_command("-", input: "{first_lines(13)}\n{example.lines()[20]}") == failure(
+      1,
+      "a fit needs 12 sightings, and only 11 can be used\n"
+        + "  line 9: outlier in round 1\n  line 14: below the horizon",
+    )
+  })
+}
+
+test "one star sighted many times is refused" with scenarios {
+  with_tool(() => {
+    expect run_command("-", input: first_lines(1) + "\n{example.lines()[1]}".repeat(20))
+      == failure(1, "the sightings can't tell the terms apart: spread them over more of the sky")
+  })
+}
+
+test "input that can't be read exits with 2" with scenarios {
+  with_tool(() => {
+    expect run_command("missing") == failure(2, `"missing": no such file or folder`)
+    expect run_command("-", input: [0xff]) == failure(2, "the sightings aren't UTF-8")
+    expect run_command("-", input: example.replace("west", "left"))
+      == failure(2, `line 2: pier is "left", but has to be east or west`)
+    expect run_command("").exit_code == 2
+  })
+}
+
+test "a star's name can't send control characters to the terminal" with scenarios {
+  with_tool(() => {
+    expect run_command("-", input: example.replace("Rigel", "R\u{1b}[2J")).stdout
+      == example_report.replace("Rigel", "R\u{fffd}[2J")
+  })
+}
+
+test "damaged input is reported or refused, without a panic" (position: u16, byte: u8)
+    with scenarios {
+  var input = copy example.bytes
+  input[Int(position) % input.size] = byte
+  with_tool(() => {
+    ran = run_command("-", input: input)
+    expect ran.exit_code <= 2 and ran.stdout.is_empty() == (ran.exit_code != 0)
+  })
+}

@@ -1,0 +1,79 @@
+// The text that the astronomer reads.
+import unicode
+import ./angle
+import ./fit
+import ./model { Term, Terms }
+import ./rounds { Entry, Outcome, TooFew, Verdict }
+
+pub fn text(outcome: Outcome) -> Text {
+  [summary(outcome), term_table(outcome), residual_table(outcome)].join("\n")
+}
+
+fn summary(outcome: Outcome) -> Text {
+  kept = rounds.kept_observations(outcome.entries)
+  before = rms_miss(kept, model.perfect_mount).to_fixed(1)
+  after = rms_miss(kept, outcome.fit.terms).to_fixed(1)
+  counts = "Kept {kept.size} of {outcome.entries.size} sightings"
+  "{counts}, in {outcome.rounds.with_noun("round", "rounds")}. Angles are in arcseconds.\n"
+    + "RMS miss: {before} without the model, and {after} with it.\n"
+}
+
+fn rms_miss(observations: [model.Observation], terms: Terms) -> F64 {
+  (fit.sum_of_squares(observations, terms) / F64(observations.size)).sqrt()
+}
+
+fn term_table(outcome: Outcome) -> Text {
+  var rows: List<List<Text>> = [["Term", "Value", "Uncertainty", "Meaning"]]
+  for term in Term.all {
+    uncertainty = outcome.fit.uncertainties[Int(term)].to_fixed(1)
+    rows.push([term.code, term_value(outcome.fit.terms, term), uncertainty, term.meaning])
+  }
+
+  unicode.format_table(rows, [:left, :right, :right])
+}
+
+fn term_value(terms: Terms, term: Term) -> Text {
+  // Adding zero turns a negative zero into a plain one.
+  (terms[Int(term)].round_to(1) + 0.0).to_fixed(1)
+}
+
+fn residual_table(outcome: Outcome) -> Text {
+  var rows: List<List<Text>> = [["Line", "Star", "Altitude", "East", "North", "Total", "Verdict"]]
+  for entry in outcome.entries { rows.push(residual_row(entry, outcome.fit.terms)) }
+  unicode.format_table(rows, [:right, :left, :right, :right, :right, :right])
+}
+
+fn residual_row(entry: Entry, terms: Terms) -> List<Text> {
+  altitude = F64(entry.sighting.altitude()) / F64(angle.degree)
+  var row: List<Text> = ["{entry.sighting.line}", entry.sighting.name, "{altitude.to_fixed(1)}°"]
+  if entry.observation() is some(observation) {
+    residual = observation.residual(terms)
+    row.append(["{residual.east}", "{residual.north}", "{residual.total}"])
+  } else {
+    row.append(["-", "-", "-"])
+  }
+
+  row.push(describe(entry.verdict))
+  row
+}
+
+fn describe(verdict: Verdict) -> Text {
+  match verdict {
+    :kept => "kept"
+    :below_horizon => "below the horizon"
+    :outlier(round) => "outlier in round {round}"
+  }
+}
+
+// Says what became of the others, so that the astronomer knows which to take again.
+pub fn too_few(refusal: TooFew) -> Text {
+  kept = refusal.entries.count(entry => entry.is_kept())
+  var message = "a fit needs {fit.min_sightings} sightings, and only {kept} can be used"
+  for entry in refusal.entries {
+    if not entry.is_kept() {
+      message.add("\n  line {entry.sighting.line}: {describe(entry.verdict)}")
+    }
+  }
+
+  message
+}
