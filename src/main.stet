@@ -12,9 +12,10 @@ import ./sightings
 // mount_dec, and optionally star, pier, pressure and temperature.
 data Options {
   sightings: cli.FileOrDash,  // the CSV file, or - for standard input
+  out: cli.File?,             // save the model for the mount here, instead of printing it
 }
 
-Options is cli.Cli { sightings as "SIGHTINGS" }
+Options is cli.Cli { sightings as "SIGHTINGS", out as "-o --out" }
 
 table Exit    | code: u8 {
   refused     | 1
@@ -50,9 +51,38 @@ fn print(text: Str) {
   }
 }
 
+fn check_destination(source: Path?, destination: Path) {
+  is_source = io.is_same_file(source else "/dev/stdin", destination) catch e {
+    fail Failure { exit: :bad_input, message: "{e}" }
+  }
+
+  if is_source {
+    fail Failure { exit: :bad_input, message: "--out would replace the sightings" }
+  }
+}
+
+fn save(destination: Path, model_file: Str) {
+  io.save_or_print(destination, add => add(model_file)) catch e {
+    fail Failure { exit: :lost_output, message: "the model wasn't saved: {e}" }
+  }
+}
+
 fn run(options: Options) {
-  outcome = fit_model(read_sightings(options.sightings.path()))
-  print(report.text(outcome))
+  // A refused fit writes nothing.
+  claim before io.save_or_print(_, _) { rounds.settle returned _ }
+  claim before io.save_or_print(_, _) { io.is_same_file returned false }
+
+  (source, destination) = (options.sightings.path(), options.out?.path())
+  if destination is some(path) { check_destination(source, path) }
+  outcome = fit_model(read_sightings(source))
+  model_file = report.model_file(outcome.fit.terms)
+  if destination is some(path) {
+    // This comes first, since a reader such as `head` may end the program while it prints.
+    save(path, model_file)
+    print(report.text(outcome))
+  } else {
+    print("{report.text(outcome)}\n{model_file}")
+  }
 }
 
 fn main() -> u8 {

@@ -1,13 +1,19 @@
 // These tests run the real main on a simulated machine.
-import server/scenarios { CommandResult, run_command }
+import server/scenarios { CommandResult, check_all_or_nothing, read_file, run_command }
 
 // The example was made up outside this program, for a mount whose terms are 310, -240, 95, -60, 180
 // and -420, with 8 arcseconds of noise. Castor is half a degree off, and Antares hadn't risen.
 const example: Str = embed "../examples/sightings.csv"
 const example_report: Str = embed "../examples/report.txt"
+const example_model: Str = embed "../examples/mount.model"
 
 fn with_tool(scene: fn()) {
-  scenarios.run(main, autostart: false, files: [("night.csv", example)], scene)
+  scenarios.run(
+    main,
+    autostart: false,
+    files: [("night.csv", example), ("old.model", "old")],
+    scene,
+  )
 }
 
 fn first_lines(count: Int) -> Text { example.lines()[..count].join("\n") }
@@ -17,9 +23,10 @@ fn failure(exit_code: u8, message: Str) -> CommandResult {
 }
 
 test "the example is reported, from a file or standard input" with scenarios {
+  printed = "{example_report}\n{example_model}"
   with_tool(() => {
-    expect run_command("night.csv") == CommandResult { stdout: example_report }
-    expect run_command("-", input: example) == CommandResult { stdout: example_report }
+    expect run_command("night.csv") == CommandResult { stdout: printed }
+    expect run_command("-", input: example) == CommandResult { stdout: printed }
   })
 }
 
@@ -54,7 +61,7 @@ test "input that can't be read exits with 2" with scenarios {
 
 test "a star's name can't send control characters to the terminal" with scenarios {
   with_tool(() => {
-    expect run_command("-", input: example.replace("Rigel", "R\u{1b}[2J")).stdout
+    expect run_command("- -o new.model", input: example.replace("Rigel", "R\u{1b}[2J")).stdout
       == example_report.replace("Rigel", "R\u{fffd}[2J")
   })
 }
@@ -67,4 +74,38 @@ test "damaged input is reported or refused, without a panic" (position: u16, byt
     ran = run_command("-", input: input)
     expect ran.exit_code <= 2 and ran.stdout.is_empty() == (ran.exit_code != 0)
   })
+}
+
+test "--out saves the model instead of printing it" with scenarios {
+  name = each("old.model", "new.model")
+  with_tool(() => {
+    expect run_command("night.csv --out {name}") == CommandResult { stdout: example_report }
+    expect read_file(name) == example_model
+  })
+}
+
+test "a refused fit leaves the old model" with scenarios {
+  with_tool(() => {
+    expect run_command("- --out old.model", input: first_lines(5)).exit_code == 1
+    expect read_file("old.model") == "old"
+  })
+}
+
+test "the model never replaces the sightings" with scenarios {
+  with_tool(() => {
+    expect run_command("night.csv --out ./night.csv")
+      == failure(2, "--out would replace the sightings")
+    expect read_file("night.csv") == example
+  })
+}
+
+test "a model that can't be saved exits with 3" with scenarios {
+  with_tool(() => {
+    expect run_command("night.csv --out nowhere/new.model")
+      == failure(3, `the model wasn't saved: "nowhere/new.model": no such file or folder`)
+  })
+}
+
+test "whatever fails, the model file is the old one or the new one" with scenarios {
+  with_tool(() => check_all_or_nothing("night.csv --out old.model"))
 }

@@ -1,4 +1,4 @@
-// The text that the astronomer reads.
+// The text that the astronomer reads, and the file that the mount's software loads.
 import unicode
 import ./angle
 import ./fit
@@ -7,6 +7,12 @@ import ./rounds { Entry, Outcome, TooFew, Verdict }
 
 pub fn text(outcome: Outcome) -> Text {
   [summary(outcome), term_table(outcome), residual_table(outcome)].join("\n")
+}
+
+pub fn model_file(terms: Terms) -> Text {
+  var file = "# Pointing model, in arcseconds. True position = mount reading + corrections.\n"
+  for term in Term.all { file.add("{term.code}={term_value(terms, term)}\n") }
+  file
 }
 
 fn summary(outcome: Outcome) -> Text {
