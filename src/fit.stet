@@ -1,6 +1,7 @@
 // Fits the model's terms to observations, by Gauss-Newton steps.
 import arrays
 import extra/dual { Dual }
+import ./angle
 import ./model { Observation, Terms, term_count }
 import ./normal_equations { NormalEquations, Solution }
 
@@ -51,12 +52,10 @@ pub fn least_squares(observations: [Observation], start: Terms) -> Fit {
 pub fn robust_terms(observations: [Observation]) -> Terms {
   proved require observations.size >= min_sightings
 
-  var terms = model.perfect_mount
+  var terms = first_guess(observations)
   for _ in 0..max_steps {
-    typical = median(observations.map(observation => observation.miss(terms).length()))
-
     // Readings are in whole arcseconds, so a smaller scale would only weigh their rounding.
-    scale = 2.0 * max(typical, 1.0)
+    scale = 2.0 * max(median_miss(observations, terms), 1.0)
     step = step_from(terms, observations, miss => 1.0 / (1.0 + (miss / scale).powi(2)))
     terms = moved(terms, step)
     if is_negligible(step) { break }
@@ -65,7 +64,24 @@ pub fn robust_terms(observations: [Observation]) -> Terms {
   terms
 }
 
-fn median(sizes: [F64]) -> F64 { sizes.sorted_by(size => size)[sizes.size / 2] }
+// A mount that was never synced may have any index error in hour angle. Searching from half a turn
+// away can end with other terms turned over to make up for it, so start at the nearest quarter
+// turn.
+fn first_guess(observations: [Observation]) -> Terms {
+  guesses = [0, 1, -1, 2].map(quarters => {
+    var guess = model.perfect_mount
+    guess[Int(model.Term.hour_angle_index)] = F64(quarters * angle.quarter_turn)
+    guess
+  })
+
+  misses = guesses.map(guess => median_miss(observations, guess))
+  guesses[misses.find_min_by(miss => miss) else panic("there are four guesses")]
+}
+
+fn median_miss(observations: [Observation], terms: Terms) -> F64 {
+  misses = observations.map(observation => observation.miss(terms).length())
+  misses.sorted_by(miss => miss)[misses.size / 2]
+}
 
 pub fn sum_of_squares(observations: [Observation], terms: Terms) -> F64 {
   observations.sum(observation => observation.miss(terms).length_squared())
@@ -89,9 +105,14 @@ fn step_from(
   equations.solve() else fail Refusal.undetermined
 }
 
+// Adds a step to the terms, and keeps each within half a turn.
 fn moved(terms: Terms, step: Solution<term_count>) -> Terms {
   var next = terms
-  for at in 0..term_count { next[at] += step.unknowns[at] }
+  for at in 0..term_count {
+    next[at] += step.unknowns[at]
+    next[at] -= (next[at] / F64(angle.turn)).round() * F64(angle.turn)
+  }
+
   next
 }
 

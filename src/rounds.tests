@@ -91,6 +91,22 @@ test "a smaller outlier shows once the larger ones are gone" {
   expect outcome.rounds == 3
 }
 
+fn expect_index_error_is_found(seed: u64, index_error: Int) {
+  var terms = made_up.terms
+  terms[0] = F64(index_error)
+  found = settle(Night { seed, terms }.sightings()).fit.terms
+  expect found[0].abs() <= 648_000.0 and angle.nearest(found[0] - terms[0]).abs() <= 2
+  for at in 1..model.term_count { expect found[at].is_near(terms[at], 2.0) }
+}
+
+test "any index error in hour angle is found" (seed: u64, index_error: angle.Difference) {
+  expect_index_error_is_found(seed, index_error)
+}
+
+test "an index error near half a turn is found, and is within half a turn" {
+  expect_index_error_is_found(u64(each(0..5)), each(640_000, 648_000, -647_000, -600_000))
+}
+
 test "the limit is seven medians, and at least five arcseconds" {
   expect outlier_limit([900, 10, 12, 3, 11]) == 77
   expect outlier_limit([0, 0, 0, 2]) == 5
@@ -100,5 +116,7 @@ test "any sightings at all are fitted or refused, without a panic" (
   a: [Sighting; 14],
   more: List<Sighting>,
 ) {
-  _ = settle(more + a.list()) catch _ { return }
+  outcome = settle(more + a.list()) catch _ { return }
+  expect outcome.fit.terms.all(term => term.abs() <= 648_000.0)
+  expect outcome.fit.uncertainties.all(uncertainty => uncertainty.is_finite())
 }
