@@ -1,5 +1,4 @@
 // Fits the model's terms to observations, by Gauss-Newton steps.
-import arrays
 import extra/dual { Dual }
 import ./angle
 import ./model { Observation, Terms, term_count }
@@ -37,7 +36,9 @@ pub fn least_squares(observations: [Observation], start: Terms) -> Fit {
       // Each observation measures two angles, and each term uses one of those up.
       degrees_of_freedom = 2 * observations.size - term_count
       variance = sum_of_squares(observations, terms) / F64(degrees_of_freedom)
-      return Fit { terms, uncertainties: arrays.map(step.variances, v => (v * variance).sqrt()) }
+      var uncertainties = step.variances
+      for edit entry in uncertainties { entry = (entry * variance).sqrt() }
+      return Fit { terms, uncertainties }
     }
   }
 

@@ -1,4 +1,3 @@
-import arrays
 import ./angle
 import ./made_up { Night }
 import ./sightings { Sighting }
@@ -18,7 +17,8 @@ test "known terms are found from anywhere on Earth, up to the rounding of the re
   latitude: angle.Latitude,
   sizes: [TermSize; 6],
 ) {
-  known = arrays.map(sizes, size => F64(size))
+  var known = model.perfect_mount
+  for at, size in sizes { known[at] = F64(size) }
   fit = fit_all(Night { seed, latitude, terms: known, count: 60 }.sightings())
   for at in 0..term_count { expect fit.terms[at].is_near(known[at], 1.0) }
 }

@@ -1,5 +1,4 @@
 // The six-term model: where a mount really points, given what it reads.
-import arrays
 import vectors { Vec3, vec3 }
 import extra/dual { Elementary }
 import extra/space { Quat }
@@ -50,11 +49,14 @@ pub fn Observation.new(sighting: Sighting) -> Observation {
 // Returns where a mount with these terms points, in the star's frame. It follows the mount's parts
 // from the tube to the ground by exact rotations, so it holds at the pole and for large errors.
 fn Observation.pointing<T: Elementary>(self, terms: [T; term_count]) -> Vec3<T> {
-  [ih, id, ch, np, ma, me] = arrays.map(terms, term => term * angle.radians(1))
+  var radians = copy terms
+  for edit term in radians { term = term * angle.radians(1) }
+  [ih, id, ch, np, ma, me] = radians
   optical_axis = vec3(ch.cos(), -ch.sin(), T(0.0))
   axes = Quat.from_euler(:zxy, -(ih + @hour_axis), np, -(id + @declination_axis))
   polar_axis = Quat.from_euler(:xyz, -ma, -me, T(0.0))
-  to_star_frame = Quat { parts: arrays.map(@to_star_frame.parts, part => T(part)) }
+  [x, y, z, w] = @to_star_frame.parts
+  to_star_frame = Quat { parts: [T(x), T(y), T(z), T(w)] }
   to_star_frame.rotate(polar_axis.rotate(axes.rotate(optical_axis)))
 }
 

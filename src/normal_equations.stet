@@ -1,5 +1,4 @@
 // Linear least squares in n unknowns, which all have the same unit.
-import arrays
 
 pub type NormalEquations<n> { matrix: [[F64; n]; n], right_side: [F64; n] }
 
@@ -45,7 +44,8 @@ fn invert<n>(matrix: [[F64; n]; n]) -> [[F64; n]; n]? {
     pivot = inverse[at][at]
     if not (pivot > smallest_pivot * largest) { return none }
     inverse[at][at] = 1.0
-    pivot_row = arrays.map(inverse[at], entry => entry / pivot)
+    var pivot_row = inverse[at]
+    for edit entry in pivot_row { entry /= pivot }
     for edit row in inverse {
       factor = replace(edit row[at], 0.0)
       for column in 0..n { row[column] -= factor * pivot_row[column] }
