@@ -71,6 +71,7 @@ fn run(options: Options) {
   // A refused fit writes nothing.
   claim before io.save_or_print(_, _) { rounds.settle returned _ }
   claim before io.save_or_print(_, _) { io.is_same_file returned false }
+  claim never uses files except [files.read, io.save_or_print]
 
   (source, destination) = (options.sightings.path(), options.out?.path())
   if destination is some(path) { check_destination(source, path) }

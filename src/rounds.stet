@@ -24,6 +24,11 @@ spec fn kept_count(entries: [Entry]) -> Int { entries.count(entry => entry.verdi
 
 pub fn kept_observations(entries: [Entry]) -> List<Observation> {
   claim result.size == kept_count(entries)
+  claim every observation in result {
+    any entry in entries {
+      entry.verdict is :kept and identical(observation, Observation(entry.sighting))
+    }
+  }
 
   entries.filter_map(entry => if entry.is_kept() { entry.observation() } else { none })
 }
