@@ -19,3 +19,15 @@
 6. A wrong star doesn't spoil my model, and doesn't take my good sightings with it.
 7. The model file holds the terms that were printed. It never replaces my sightings, and a refused
    fit leaves my old model as it was.
+
+## Other rules
+- Every angle that's read is rounded to a whole arcsecond. A difference of exactly half a turn is
+  positive.
+- Refraction is Saemundsson's formula. Sidereal time is the mean one, with UTC taken for UT1.
+- Each round judges outliers against a fit that gives far-off sightings less weight, so that wrong
+  stars can't hide one another. The printed terms and residuals come from the plain fit.
+- An outlier's residual is printed too. A sighting below the horizon has none.
+- A fit is also refused if the sightings can't tell the terms apart, as when they share one
+  declination, or if the terms don't converge.
+- One cell that can't be read, or a column with an unknown name, refuses the whole file.
+- Each sighting uses its own site and air. All are taken to be of one setup of the mount.
