@@ -24,10 +24,11 @@ spec fn kept_count(entries: [Entry]) -> Int { entries.count(entry => entry.verdi
 
 pub fn kept_observations(entries: [Entry]) -> List<Observation> {
   claim result.size == kept_count(entries)
-  claim every observation in result {
-    any entry in entries {
-      entry.verdict is :kept and identical(observation, Observation(entry.sighting))
-    }
+
+  // Each kept sighting is used once, and in order.
+  claim {
+    kept = entries.filter(entry => entry.verdict is :kept)
+    every at in 0..kept.size { identical(result[at], Observation(kept[at].sighting)) }
   }
 
   entries.filter_map(entry => if entry.is_kept() { entry.observation() } else { none })
