@@ -55,6 +55,14 @@ pub fn settle(sightings: [Sighting]) -> Outcome {
     identical(result.fit, fit.least_squares(kept, fit.robust_terms(kept)))
   }
 
+  // The rounds only stop when no kept sighting is over the limit.
+  claim if succeeds {
+    kept = kept_observations(result.entries)
+    robust = fit.robust_terms(kept)
+    residuals = kept.map(observation => observation.residual(robust).total)
+    every residual in residuals { residual <= outlier_limit(residuals) }
+  }
+
   var entries = sightings.map(sighting => Entry(sighting)), round = 1
   loop {
     decreases kept_count(entries)
@@ -81,10 +89,25 @@ const smallest_limit = 5
 fn outlier_limit(residuals: [angle.Difference]) -> Int {
   require not residuals.is_empty()
 
+  // It's seven medians, and at least five arcseconds. Of two in the middle, the larger counts.
+  claim any median in residuals {
+    result == max(7 * median, 5)
+      and 2 * residuals.count(residual => residual < median) <= residuals.size
+      and 2 * residuals.count(residual => residual <= median) > residuals.size
+  }
+
   // The majority is never called an outlier.
   claim 2 * residuals.count(residual => residual <= result) > residuals.size
 
-  max(medians_to_an_outlier * residuals.sorted()[residuals.size / 2], smallest_limit)
+  sorted = residuals.sorted()
+  middle = residuals.size / 2
+  median = sorted[middle]
+  prove residuals.has(median)
+  prove sorted[middle..].count(residual => residual < median) == 0
+  prove sorted.count(residual => residual < median) <= middle
+  prove 2 * residuals.count(residual => residual < median) <= residuals.size
+  prove 2 * residuals.count(residual => residual <= median) > residuals.size
+  max(medians_to_an_outlier * median, smallest_limit)
 }
 
 // Marks each kept entry whose residual is over the limit, and returns how many there were.
@@ -95,6 +118,14 @@ fn throw_out(edit entries: List<Entry>, terms: Terms, limit: Int, round: Int) ->
   // What was rejected or thrown out stays that way.
   claim every at in 0..entries.size {
     if (old entries)[at].verdict is not :kept { entries[at].verdict == (old entries)[at].verdict }
+  }
+
+  // A kept sighting is thrown out if it's over the limit, and otherwise stays.
+  claim every at in 0..entries.size {
+    if (old entries)[at].verdict is :kept {
+      is_over = Observation(entries[at].sighting).residual(terms).total > limit
+      entries[at].verdict == if is_over { Verdict.outlier(round) } else { Verdict.kept }
+    }
   }
 
   claim if result == 0 { identical(entries, old entries) }
