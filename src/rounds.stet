@@ -38,16 +38,51 @@ pub data Outcome { entries: List<Entry>, rounds: Int, fit: Fit }
 
 pub data TooFew { entries: List<Entry> }
 
+// Returns the entries as they stood when a round began, going by the rounds that the outliers name.
+spec fn before_round(entries: [Entry], round: Int) -> [Entry] {
+  entries.map(entry => {
+    if entry.verdict is :outlier(later) and later >= round {
+      Entry { ..entry, verdict: :kept }
+    } else {
+      entry
+    }
+  })
+}
+
+// Whether a round's outliers are just those sightings that were over its limit, of the ones that
+// were kept before it.
+spec fn is_fair_round(before: [Entry], after: [Entry], round: Int) -> Bool {
+  opaque
+
+  before.size == after.size
+    and before.size <= 1 << 48
+    and kept_observations(before) returns _
+    and kept_count(before) >= 12
+    and cutoff_for(kept_observations(before)) returns cutoff
+    and every at in 0..before.size {
+      if before[at].verdict is :kept {
+        cutoff.is_exceeded_by(before[at]) returns _
+          and (after[at].verdict == :outlier(round)) == cutoff.is_exceeded_by(before[at])
+      }
+    }
+}
+
+spec fn was_judged(entries: [Entry], round: Int) -> Bool {
+  is_fair_round(before_round(entries, round), before_round(entries, round + 1), round)
+}
+
+spec fn holds_each(entries: [Entry], sightings: [Sighting]) -> Bool {
+  entries.size == sightings.size
+    and every at in 0..sightings.size { identical(entries[at].sighting, sightings[at]) }
+}
+
 pub fn settle(sightings: [Sighting]) -> Outcome {
   claim terminates
   claim if succeeds { 1 <= result.rounds <= sightings.size }
   claim if succeeds { kept_count(result.entries) >= 12 }
 
   // Every sighting is accounted for, in order.
-  claim if succeeds {
-    result.entries.size == sightings.size
-      and every at in 0..sightings.size { identical(result.entries[at].sighting, sightings[at]) }
-  }
+  claim if succeeds { holds_each(result.entries, sightings) }
 
   // The model comes from the kept sightings, and from no others.
   claim if succeeds {
@@ -63,21 +98,86 @@ pub fn settle(sightings: [Sighting]) -> Outcome {
     every residual in residuals { residual <= outlier_limit(residuals) }
   }
 
+  // Every round threw out the sightings that were over its limit, and no others.
+  claim if succeeds {
+    every round in 1..=result.rounds { was_judged(result.entries, round) }
+  }
+
+  // Each outlier names one of those rounds.
+  claim if succeeds {
+    every entry in result.entries {
+      if entry.verdict is :outlier(round) { 1 <= round < result.rounds }
+    }
+  }
+
+  // A refusal for too few counts every sighting, and its outliers were over their limits too.
+  claim if fails TooFew(refusal) {
+    kept_count(refusal.entries) < 12 and holds_each(refusal.entries, sightings)
+  }
+
+  claim if fails TooFew(refusal) {
+    every entry in refusal.entries {
+      if entry.verdict is :outlier(round) { was_judged(refusal.entries, round) }
+    }
+  }
+
   var entries = sightings.map(sighting => Entry(sighting)), round = 1
   loop {
     decreases kept_count(entries)
     invariant 1 <= round <= sightings.size + 1 - kept_count(entries)
+    invariant every entry in entries {
+      if entry.verdict is :outlier(r) { 1 <= r < round }
+    }
+
+    invariant every r in 1..round { was_judged(entries, r) }
 
     observations = kept_observations(entries)
     if observations.size < min_sightings { fail TooFew { entries } }
-    terms = fit.robust_terms(observations)
-    limit = outlier_limit(observations.map(observation => observation.residual(terms).total))
-    if throw_out(edit entries, terms, limit, round) == 0 {
-      return Outcome { entries, rounds: round, fit: fit.least_squares(observations, terms) }
+    cutoff = cutoff_for(observations)
+    spec before = entries
+    count = throw_out(edit entries, cutoff, round)
+    prove every r in 1..=round { identical(before_round(entries, r), before_round(before, r)) }
+    prove identical(before_round(entries, round), before)
+    prove identical(before_round(entries, round + 1), entries)
+    prove is_fair_round(before, entries, round)
+    if count == 0 {
+      prove every entry in entries {
+        if entry.verdict is :kept { not cutoff.is_exceeded_by(entry) }
+      }
+
+      prove every observation in observations {
+        observation.residual(cutoff.terms).total <= cutoff.limit
+      }
+
+      return Outcome { entries, rounds: round, fit: fit.least_squares(observations, cutoff.terms) }
     }
 
     round += 1
   }
+}
+
+// A sighting is an outlier if these terms leave it a residual of more than `limit` arcseconds.
+data Cutoff { terms: Terms, limit: Int }
+
+fn cutoff_for(observations: [Observation]) -> Cutoff {
+  proved require observations.size >= min_sightings
+  claim if succeeds {
+    identical(result.terms, fit.robust_terms(observations))
+      and result.limit
+        == outlier_limit(observations.map(observation => observation.residual(result.terms).total))
+  }
+
+  terms = fit.robust_terms(observations)
+  limit = outlier_limit(observations.map(observation => observation.residual(terms).total))
+  Cutoff { terms, limit }
+}
+
+fn Cutoff.is_exceeded_by(self, entry: Entry) -> Bool {
+  claim if entry.verdict is :kept {
+    result == (Observation(entry.sighting).residual(@terms).total > @limit)
+  }
+
+  entry.observation() is some(seen) and seen.residual(@terms).total > @limit
 }
 
 const medians_to_an_outlier = 7
@@ -111,7 +211,7 @@ fn outlier_limit(residuals: [angle.Difference]) -> Int {
 }
 
 // Marks each kept entry whose residual is over the limit, and returns how many there were.
-fn throw_out(edit entries: List<Entry>, terms: Terms, limit: Int, round: Int) -> Int {
+fn throw_out(edit entries: List<Entry>, cutoff: Cutoff, round: Int) -> Int {
   claim entries.size == (old entries).size
   claim every at in 0..entries.size { identical(entries[at].sighting, (old entries)[at].sighting) }
 
@@ -123,8 +223,12 @@ fn throw_out(edit entries: List<Entry>, terms: Terms, limit: Int, round: Int) ->
   // A kept sighting is thrown out if it's over the limit, and otherwise stays.
   claim every at in 0..entries.size {
     if (old entries)[at].verdict is :kept {
-      is_over = Observation(entries[at].sighting).residual(terms).total > limit
-      entries[at].verdict == if is_over { Verdict.outlier(round) } else { Verdict.kept }
+      cutoff.is_exceeded_by((old entries)[at]) returns _
+        and if cutoff.is_exceeded_by((old entries)[at]) {
+          entries[at].verdict == :outlier(round)
+        } else {
+          entries[at].verdict is :kept
+        }
     }
   }
 
@@ -133,9 +237,7 @@ fn throw_out(edit entries: List<Entry>, terms: Terms, limit: Int, round: Int) ->
 
   var count = 0
   for edit entry in entries {
-    if entry.is_kept()
-        and entry.observation() is some(seen)
-        and seen.residual(terms).total > limit {
+    if entry.is_kept() and cutoff.is_exceeded_by(entry) {
       entry.verdict = :outlier(round)
       count += 1
     }
