@@ -25,6 +25,13 @@ table Exit    | code: u8 {
 
 data Failure { exit: Exit, message: Text }
 
+// A refused fit writes nothing, and `run` and `save` are the only way to write a file.
+claim before io.save_or_print(_, _) { rounds.settle returned _ }
+claim before io.save_or_print(_, _) { io.is_same_file returned false }
+claim never uses files except [files.read, io.save_or_print]
+claim never uses io.save_or_print except [save]
+claim never uses save except [run]
+
 fn read_sightings(source: Path?) -> List<sightings.Sighting> {
   bytes = io.reader_or_stdin(source).read_all() catch e {
     fail Failure { exit: :bad_input, message: "{e}" }
@@ -46,13 +53,17 @@ fn fit_model(all: [sightings.Sighting]) -> rounds.Outcome {
 }
 
 fn print(text: Str) {
+  claim if succeeds { io.printed() == text.bytes }
+
   io.with_stdout(add => add(text)) catch e {
     fail Failure { exit: :lost_output, message: "the report is incomplete: {e}" }
   }
 }
 
+const standard_input: Path = "/dev/stdin"
+
 fn check_destination(source: Path?, destination: Path) {
-  is_source = io.is_same_file(source else "/dev/stdin", destination) catch e {
+  is_source = io.is_same_file(source else standard_input, destination) catch e {
     fail Failure { exit: :bad_input, message: "{e}" }
   }
 
@@ -62,27 +73,54 @@ fn check_destination(source: Path?, destination: Path) {
 }
 
 fn save(destination: Path, model_file: Str) {
+  claim before io.save_or_print(path, _) { path == destination }
+
   io.save_or_print(destination, add => add(model_file)) catch e {
     fail Failure { exit: :lost_output, message: "the model wasn't saved: {e}" }
   }
 }
 
 fn run(options: Options) {
-  // A refused fit writes nothing.
-  claim before io.save_or_print(_, _) { rounds.settle returned _ }
-  claim before io.save_or_print(_, _) { io.is_same_file returned false }
-  claim never uses files except [files.read, io.save_or_print]
+  // What's saved is the model that was fitted, and it goes where the astronomer asked.
+  claim before save(path, contents) {
+    options.out is some(out)
+      and path == out.path()
+      and any rounds.settle(_) returned outcome { contents == report.model_file(outcome.fit.terms) }
+  }
+
+  // It's never saved over the sightings.
+  claim before save(path, _) {
+    any io.is_same_file(first, second) returned is_same {
+      not is_same and first == (options.sightings.path() else standard_input) and second == path
+    }
+  }
+
+  // There's one fit, of the sightings that were read, so what's saved and what's printed agree.
+  claim rounds.settle.calls.size <= 1
+  claim before rounds.settle(fitted) {
+    any sightings.parse(_) returned all { identical(fitted, all) }
+  }
+
+  claim before print(text) {
+    any rounds.settle(_) returned outcome {
+      text
+        == if options.out is none { report.with_model_file(outcome) } else { report.text(outcome) }
+    }
+  }
+
+  // Success means that the report was printed, and that the model was saved if that was asked for.
+  claim if succeeds { print returned _ }
+  claim if succeeds and options.out is not none { io.save_or_print returned _ }
 
   (source, destination) = (options.sightings.path(), options.out?.path())
   if destination is some(path) { check_destination(source, path) }
   outcome = fit_model(read_sightings(source))
-  model_file = report.model_file(outcome.fit.terms)
   if destination is some(path) {
     // This comes first, since a reader such as `head` may end the program while it prints.
-    save(path, model_file)
+    save(path, report.model_file(outcome.fit.terms))
     print(report.text(outcome))
   } else {
-    print("{report.text(outcome)}\n{model_file}")
+    print(report.with_model_file(outcome))
   }
 }
 

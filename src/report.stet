@@ -9,8 +9,24 @@ pub fn text(outcome: Outcome) -> Text {
   [summary(outcome), term_table(outcome), residual_table(outcome)].join("\n")
 }
 
+pub fn with_model_file(outcome: Outcome) -> Text {
+  "{text(outcome)}\n{model_file(outcome.fit.terms)}"
+}
+
+const heading = "# Pointing model, in arcseconds. True position = mount reading + corrections."
+
 pub fn model_file(terms: Terms) -> Text {
-  var file = "# Pointing model, in arcseconds. True position = mount reading + corrections.\n"
+  // Each of the six terms is there once, under its own name.
+  claim result
+    == "{heading}\n"
+      + "IH={in_tenths(terms[0])}\n"
+      + "ID={in_tenths(terms[1])}\n"
+      + "CH={in_tenths(terms[2])}\n"
+      + "NP={in_tenths(terms[3])}\n"
+      + "MA={in_tenths(terms[4])}\n"
+      + "ME={in_tenths(terms[5])}\n"
+
+  var file = "{heading}\n"
   for term in Term.all { file.add("{term.code}={term_value(terms, term)}\n") }
   file
 }
@@ -29,18 +45,32 @@ fn rms_miss(observations: [model.Observation], terms: Terms) -> F64 {
 }
 
 fn term_table(outcome: Outcome) -> Text {
-  var rows: List<List<Text>> = [["Term", "Value", "Uncertainty", "Meaning"]]
-  for term in Term.all {
-    uncertainty = outcome.fit.uncertainties[Int(term)].to_fixed(1)
-    rows.push([term.code, term_value(outcome.fit.terms, term), uncertainty, term.meaning])
-  }
-
-  unicode.format_table(rows, [:left, :right, :right])
+  unicode.format_table(term_rows(outcome.fit), [:left, :right, :right])
 }
 
-fn term_value(terms: Terms, term: Term) -> Text {
+fn term_rows(fitted: fit.Fit) -> List<List<Text>> {
+  // Below the heading, the report has the same names and values as the model file.
+  claim result.size == 7
+  claim every at, code in ["IH", "ID", "CH", "NP", "MA", "ME"] {
+    result[at + 1].size == 4
+      and result[at + 1][0] == code
+      and result[at + 1][1] == in_tenths(fitted.terms[at])
+  }
+
+  var rows: List<List<Text>> = [["Term", "Value", "Uncertainty", "Meaning"]]
+  for term in Term.all {
+    uncertainty = fitted.uncertainties[Int(term)].to_fixed(1)
+    rows.push([term.code, term_value(fitted.terms, term), uncertainty, term.meaning])
+  }
+
+  rows
+}
+
+fn term_value(terms: Terms, term: Term) -> Text { in_tenths(terms[Int(term)]) }
+
+fn in_tenths(arcseconds: F64) -> Text {
   // Adding zero turns a negative zero into a plain one.
-  (terms[Int(term)].round_to(1) + 0.0).to_fixed(1)
+  (arcseconds.round_to(1) + 0.0).to_fixed(1)
 }
 
 fn residual_table(outcome: Outcome) -> Text {
