@@ -1,5 +1,5 @@
 import ./angle
-import ./made_up { Night }
+import ./made_up { Night, TermSize }
 import ./sightings { Sighting }
 import ./sky
 
@@ -9,16 +9,12 @@ fn fit_all(made: [Sighting]) -> Fit {
   least_squares(observations, model.perfect_mount)
 }
 
-// Up to two and a half degrees, which is far more than a first-order model could fit.
-type TermSize = Int where -9000 <= it <= 9000
-
 test "known terms are found from anywhere on Earth, up to the rounding of the readings" (
   seed: u64,
   latitude: angle.Latitude,
   sizes: [TermSize; 6],
 ) {
-  var known = model.perfect_mount
-  for at, size in sizes { known[at] = F64(size) }
+  known = made_up.terms_of(sizes)
   fit = fit_all(Night { seed, latitude, terms: known, count: 60 }.sightings())
   for at in 0..term_count { expect fit.terms[at].is_near(known[at], 1.0) }
 }

@@ -1,5 +1,6 @@
 // Makes up the sightings of a mount whose terms are known.
 import random
+import time
 import ./angle
 import ./model { Observation, Terms }
 import ./sightings { PierSide, Sighting }
@@ -7,41 +8,64 @@ import ./sky { Air, LocalPosition, Site }
 
 pub const terms: Terms = [310.0, -240.0, 95.0, -60.0, 180.0, -420.0]
 
+// Up to two and a half degrees, which is far more than a first-order model could fit.
+pub type TermSize = Int where -9000 <= it <= 9000
+
+pub fn terms_of(sizes: [TermSize; 6]) -> Terms {
+  var made = model.perfect_mount
+  for at, size in sizes { made[at] = F64(size) }
+  made
+}
+
 pub data Night {
   seed: u64 = 1,
   count: Int = 30,
   latitude: angle.Latitude = 50 * angle.degree,
+  longitude: angle.Angle = 0,
+  air: Air = Air {},
   terms: Terms = terms,
   noise: F64 = 0.0,  // The standard deviation on each axis, in arcseconds.
   flips: Bool = true,
+  near_pole: Int = 0,  // How many of the stars are about as near the visible pole as it can point.
 }
 
-// Returns sightings from all over the sky, away from the horizon and the pole.
+// Returns those near the pole, and then sightings from all over the sky. None is near the horizon.
 pub fn Night.sightings(self) -> List<Sighting> {
-  site = Site { latitude: @latitude, longitude: 0 }
+  site = Site { latitude: @latitude, longitude: @longitude }
+  blind_spot = angle.nearest(@terms[2].abs() + @terms[3].abs()).abs()
   var rng = random.new(@seed), made = List<Sighting>()
   while made.size < @count {
     star = LocalPosition {
       hour_angle: angle.wrap(rng.below(angle.turn)),
-      declination: rng.between(-75 * angle.degree, 75 * angle.degree),
+      declination: if made.size < @near_pole {
+        @latitude.sign() * (angle.quarter_turn - rng.below(angle.degree + blind_spot))
+      } else {
+        rng.between(-75 * angle.degree, 75 * angle.degree)
+      },
     }
 
     if site.altitude(star) < 10 * angle.degree { continue }
-    pier: PierSide = if @flips and star.hour_angle < 0 { :west } else { :east }
-    seen = site.refracted(star, Air {})
+    side: PierSide = if @flips and star.hour_angle < 0 { :west } else { :east }
+    seen = site.refracted(star, @air)
     declination = sky.latitude_of(seen) + rng.normal() * @noise * angle.radians(1)
     hour_angle =
       -sky.longitude_of(seen) + rng.normal() * @noise * angle.radians(1) / declination.cos()
-    mount = reading(hour_angle, declination, pier, @terms)
-    made.push(Sighting { line: made.size + 2, name: "", site, air: Air {}, star, mount, pier })
+    (mount, pier) = reading(hour_angle, declination, side, @terms) else continue
+    made.push(Sighting { line: made.size + 2, name: "", site, air: @air, star, mount, pier })
   }
 
   made
 }
 
 // Returns what the mount reads when it points at a place. This undoes each term in turn by
-// spherical trigonometry, and shares nothing with the model's rotations.
-fn reading(hour_angle: F64, declination: F64, pier: PierSide, known: Terms) -> LocalPosition {
+// spherical trigonometry, and shares nothing with the model's rotations. Returns none for a place
+// so near the mount's own pole that CH and NP keep the tube from reaching it.
+fn reading(
+  hour_angle: F64,
+  declination: F64,
+  pier: PierSide,
+  known: Terms,
+) -> (LocalPosition, PierSide)? {
   [ih, id, ch, np, ma, me] =
     [0, 1, 2, 3, 4, 5].map(at => known[at] * angle.radians(1)) else panic("there are six")
   (south, west) = (declination.cos() * hour_angle.cos(), declination.cos() * hour_angle.sin())
@@ -49,17 +73,23 @@ fn reading(hour_angle: F64, declination: F64, pier: PierSide, known: Terms) -> L
   (mount_south, up) = turned(south, tilted, -me)
 
   east_side = ((up + ch.sin() * np.sin()) / (ch.cos() * np.cos())).asin()
+  if east_side.is_nan() { return none }
   axis = if pier == :east { east_side } else { angle.radians(angle.half_turn) - east_side }
   skew = (ch.sin() * np.cos() + ch.cos() * axis.sin() * np.sin()).atan2(ch.cos() * axis.cos())
   (h, d) =
     (angle.from_radians(mount_west.atan2(mount_south) - skew - ih), angle.from_radians(axis - id))
-  match pier {
-    :east => LocalPosition { hour_angle: h, declination: d }
-    :west => LocalPosition {
-      hour_angle: angle.wrap(h - angle.half_turn),
-      declination: angle.wrap(angle.half_turn - d),
-    }
+
+  // The mount goes by its own axes, so an index error can take its reading over the pole.
+  if d.abs() <= angle.quarter_turn {
+    return (LocalPosition { hour_angle: h, declination: d }, :east)
   }
+
+  over = LocalPosition {
+    hour_angle: angle.wrap(h - angle.half_turn),
+    declination: angle.wrap(angle.half_turn - d),
+  }
+
+  (over, :west)
 }
 
 fn turned(x: F64, y: F64, by: F64) -> (F64, F64) {
@@ -71,4 +101,36 @@ pub fn observations(made: [Sighting]) -> List<Observation> {
     if sighting.is_below_horizon() { panic("a made-up star is up") }
     Observation(sighting)
   })
+}
+
+// Writes sightings as the astronomer would, taken four minutes apart.
+pub fn csv(made: [Sighting]) -> Text {
+  var text =
+    "time,latitude,longitude,pressure,temperature,star_ra,star_dec,mount_ra,mount_dec,pier\n"
+  for at, sighting in made {
+    seconds = 1_799_269_200 + 240 * at
+    (site, air) = (sighting.site, sighting.air)
+    sidereal_time = greenwich_sidereal_time(seconds) + site.longitude
+    text.add("{time.format(Moment.from_seconds(seconds))},{in_sixtieths(site.latitude)},")
+    text.add("{in_sixtieths(site.longitude)},{air.pressure},{air.temperature},")
+    for place in [sighting.star, sighting.mount] {
+      right_ascension = (sidereal_time - place.hour_angle).floor_mod(angle.turn)
+      text.add("{F64(right_ascension) / 3600.0},{in_sixtieths(place.declination)},")
+    }
+
+    text.add("{sighting.pier.name}\n")
+  }
+
+  text
+}
+
+// In arcseconds, by the US Naval Observatory's short formula, which isn't the program's.
+fn greenwich_sidereal_time(unix_seconds: Int) -> Int {
+  days = F64(unix_seconds) / 86_400.0 - 10_957.5
+  angle.nearest((18.697374558 + 24.06570982441908 * days) * 54_000.0)
+}
+
+fn in_sixtieths(arcseconds: Int) -> Text {
+  size = arcseconds.abs()
+  "{if arcseconds < 0 { "-" } else { "+" }}{size / 3600}:{size / 60 % 60}:{size % 60}"
 }

@@ -1,5 +1,9 @@
 // These tests run the real main on a simulated machine.
 import server/scenarios { CommandResult, check_all_or_nothing, read_file, run_command }
+import ./angle
+import ./made_up { Night, TermSize }
+import ./model { Terms }
+import ./sky { Air }
 
 // The example was made up outside this program, for a mount whose terms are 310, -240, 95, -60, 180
 // and -420, with 8 arcseconds of noise. Castor is half a degree off, and Antares hadn't risen.
@@ -108,4 +112,94 @@ test "a model that can't be saved exits with 3" with scenarios {
 
 test "whatever fails, the model file is the old one or the new one" with scenarios {
   with_tool(() => check_all_or_nothing("night.csv --out old.model"))
+}
+
+// Runs the tool on the sightings of a mount whose terms are known. The report and the model file
+// have to agree, and to be right up to the rounding of the readings. Returns the report's
+// residuals.
+fn expect_mount_is_found(made: [sightings.Sighting], known: Terms) -> List<Text> {
+  ran = run_command("- --out new.model", input: made_up.csv(made))
+  expect ran.exit_code == 0 and ran.stderr == ""
+  (printed, saved) =
+    (ran.stdout.lines(), (read_file("new.model") else "").lines().map(line => "{line}"))
+  expect printed.size == 12 + made.size and saved.size == 7
+  for at, code in ["IH", "ID", "CH", "NP", "MA", "ME"] {
+    row = printed[4 + at].words().list()
+    expect row[0] == code and saved[1 + at] == "{code}={row[1]}"
+    expect row[1].to_float() is some(value) and value.is_near(known[at], 1.0)
+  }
+
+  printed[12..].map(row => row.words().list()[2..].join(" "))
+}
+
+fn expect_all_on_target(made: [sightings.Sighting], known: Terms) {
+  for residual in expect_mount_is_found(made, known) {
+    expect residual.ends_with(" 0 kept") or residual.ends_with(" 1 kept")
+  }
+}
+
+type Southern = angle.Latitude where it < 0
+
+test "a known mount is found from a southern site, in any air" (
+  seed: u64,
+  latitude: Southern,
+  longitude: angle.Angle,
+  air: Air,
+  sizes: [TermSize; 6],
+) with scenarios {
+  terms = made_up.terms_of(sizes)
+  made = Night { seed, latitude, longitude, air, terms, count: 60 }.sightings()
+  with_tool(() => expect_all_on_target(made, terms))
+}
+
+test "a known mount is found with readings near either pole" (
+  seed: u64,
+  is_southern: Bool,
+  sizes: [TermSize; 6],
+) with scenarios {
+  (terms, latitude) = (made_up.terms_of(sizes), if is_southern { -122_400 } else { 185_400 })
+  made = Night { seed, latitude, terms, count: 60, near_pole: 20 }.sightings()
+  with_tool(() => expect_all_on_target(made, terms))
+}
+
+test "a reading that an index error takes over the pole is used" with scenarios {
+  toward_pole = each(1, -1)
+  terms: Terms = [310.0, F64(-1800 * toward_pole), 95.0, -60.0, 180.0, -420.0]
+  made = Night {
+    latitude: toward_pole * 140_000,
+    terms,
+    count: 60,
+    near_pole: 20,
+    flips: false,
+  }.sightings()
+
+  expect made.any(sighting => sighting.pier == :west)
+  with_tool(() => expect_all_on_target(made, terms))
+}
+
+test "each sighting has its own site and air" with scenarios {
+  mountain = Night {
+    seed: 2,
+    latitude: -108_000,
+    longitude: -254_000,
+    air: Air { pressure: 600.0 },
+  }
+
+  with_tool(() => expect_all_on_target(Night {}.sightings() + mountain.sightings(), made_up.terms))
+}
+
+test "a wrong star in the south is reported, with the way that it's off" with scenarios {
+  var made = Night {
+    latitude: -122_400,
+    count: 60,
+    terms: model.perfect_mount,
+    air: Air { pressure: 0.0 },
+  }.sightings()
+
+  made[0].mount.declination += 3600
+  with_tool(() => {
+    residuals = expect_mount_is_found(made, model.perfect_mount)
+    expect residuals[0] == "0 3600 3600 outlier in round 1"
+    expect residuals[1..].all(row => row == "0 0 0 kept")
+  })
 }

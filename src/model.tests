@@ -62,3 +62,35 @@ test "a mount that points directly away is half a turn off" {
   mount = LocalPosition { hour_angle: angle.half_turn, declination: -1000 }
   expect observe(star, mount).residual(perfect_mount).total == angle.half_turn
 }
+
+// Whether a mount with one error of 600 arcseconds, and that reads the visible pole, points 600
+// arcseconds from the real pole along this hour angle.
+fn is_axis_toward(hour_angle: angle.Difference, term: Term, latitude: angle.Latitude) -> Bool {
+  pole = latitude.sign() * angle.quarter_turn
+  star = LocalPosition { hour_angle, declination: pole - latitude.sign() * 600 }
+  mount = LocalPosition { hour_angle: 0, declination: pole }
+  site = Site { latitude, longitude: 0 }
+  sighting = Sighting {
+    line: 2,
+    name: "",
+    site,
+    air: Air { pressure: 0.0 },
+    star,
+    mount,
+    pier: :east,
+  }
+
+  if sighting.is_below_horizon() { panic("the test's star is up") }
+  var terms = perfect_mount
+  terms[Int(term)] = 600.0
+  Observation(sighting).residual(terms).total == 0
+}
+
+test "the polar axis is east of and below the north pole, but west of and above the south pole" {
+  (east, west, above, below) = (-angle.quarter_turn, angle.quarter_turn, 0, angle.half_turn)
+  (north, south) = (50 * angle.degree, -35 * angle.degree)
+  expect is_axis_toward(east, :polar_azimuth, north)
+    and is_axis_toward(below, :polar_elevation, north)
+  expect is_axis_toward(west, :polar_azimuth, south)
+    and is_axis_toward(above, :polar_elevation, south)
+}
