@@ -65,18 +65,25 @@ pub fn robust_terms(observations: [Observation]) -> Terms {
   terms
 }
 
-// A mount that was never synced may have any index error in hour angle. Searching from half a turn
-// away can end with other terms turned over to make up for it, so start at the nearest quarter
-// turn.
+// This many sightings are tried, since some may be of the wrong star.
+const sync_count = 8
+
+// A mount that was never synced may have any index error on either axis. Searching from far away
+// can end at the wrong terms, so start from a sync on whichever of a few sightings suits the rest
+// best.
 fn first_guess(observations: [Observation]) -> Terms {
-  guesses = [0, 1, -1, 2].map(quarters => {
-    var guess = model.perfect_mount
-    guess[Int(model.Term.hour_angle_index)] = F64(quarters * angle.quarter_turn)
-    guess
-  })
+  // Most mounts are synced already, and for those the other guesses would only take time.
+  if median_miss(observations, model.perfect_mount) < F64(angle.degree) {
+    return model.perfect_mount
+  }
+
+  var guesses: List<Terms> = [model.perfect_mount]
+  for at in 0..sync_count {
+    guesses.extend(observations[at * observations.size / sync_count].syncs())
+  }
 
   misses = guesses.map(guess => median_miss(observations, guess))
-  guesses[misses.find_min_by(miss => miss) else panic("there are four guesses")]
+  guesses[misses.find_min_by(miss => miss) else panic("there's always a guess")]
 }
 
 fn median_miss(observations: [Observation], terms: Terms) -> F64 {

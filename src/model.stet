@@ -67,6 +67,23 @@ pub fn Observation.miss<T: Elementary>(self, terms: [T; term_count]) -> Vec3<T> 
   (@pointing(terms) - vec3(T(1.0), T(0.0), T(0.0))).scale(T(angle.arcseconds(1.0)))
 }
 
+// Returns the terms that would put this star dead center by index errors alone. There are two
+// answers, since a large index error leaves the tube on either side of the pier, whichever the
+// mount reports.
+pub fn Observation.syncs(self) -> [Terms; 2] {
+  star = @to_star_frame.inverse().rotate(vec3(1.0, 0.0, 0.0))
+  (hour_angle, declination) = (-sky.longitude_of(star), sky.latitude_of(star))
+  half_turn = angle.radians(angle.half_turn)
+  [@sync_to(hour_angle, declination), @sync_to(hour_angle + half_turn, half_turn - declination)]
+}
+
+fn Observation.sync_to(self, hour_axis: F64, declination_axis: F64) -> Terms {
+  var terms = perfect_mount
+  terms[Int(Term.hour_angle_index)] = angle.arcseconds(hour_axis - @hour_axis)
+  terms[Int(Term.declination_index)] = angle.arcseconds(declination_axis - @declination_axis)
+  terms
+}
+
 // How far from the star the model points, on the sky and in whole arcseconds.
 pub data Residual { east: angle.Difference, north: angle.Difference, total: angle.Difference }
 

@@ -94,3 +94,13 @@ test "the polar axis is east of and below the north pole, but west of and above 
   expect is_axis_toward(west, :polar_azimuth, south)
     and is_axis_toward(above, :polar_elevation, south)
 }
+
+test "either sync puts the star dead center" (
+  hour_angle: angle.Difference,
+  declination: Northern,
+  mount: LocalPosition,
+  pier: PierSide,
+) {
+  observation = observe(LocalPosition { hour_angle, declination }, mount, pier)
+  expect observation.syncs().all(terms => observation.residual(terms).total == 0)
+}

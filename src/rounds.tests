@@ -107,6 +107,42 @@ test "an index error near half a turn is found, and is within half a turn" {
   expect_index_error_is_found(u64(each(0..5)), each(640_000, 648_000, -647_000, -600_000))
 }
 
+fn expect_both_index_errors_are_found(seed: u64, flips: Bool, hour_angle: Int, declination: Int) {
+  var terms = made_up.terms
+  (terms[0], terms[1]) = (F64(hour_angle), F64(declination))
+  found = settle(Night { seed, terms, flips, count: 60 }.sightings()).fit.terms
+  for at in 0..2 { expect angle.nearest(found[at] - terms[at]).abs() <= 5 }
+  for at in 2..model.term_count { expect found[at].is_near(terms[at], 5.0) }
+}
+
+test "any index errors on both axes are found" (
+  seed: u64,
+  flips: Bool,
+  hour_angle: angle.Difference,
+  declination: angle.Difference,
+) {
+  expect_both_index_errors_are_found(seed, flips, hour_angle, declination)
+}
+
+test "index errors at every eighth of a turn are found" {
+  eighth = angle.turn / 8
+  expect_both_index_errors_are_found(1, each(true, false), each(0..8) * eighth, each(0..8) * eighth)
+}
+
+// A search that starts at the nearest quarter turn of each is refused here.
+test "index errors of -134 and -70 degrees are found" {
+  expect_both_index_errors_are_found(12, false, -483_326, -250_601)
+}
+
+test "a mount that was never synced is found, even if some of the syncs are on wrong stars" {
+  terms: Terms = [400_000.0, -500_000.0, 95.0, -60.0, 180.0, -420.0]
+  var made = Night { seed: u64(each(0..10)), terms, count: 40, noise: 10.0 }.sightings()
+  for at in 0..35 by 5 { made[at].mount = made[at + 1].mount }
+  outcome = settle(made)
+  expect outcome.outlier_lines() == [2, 7, 12, 17, 22, 27, 32]
+  for at in 0..model.term_count { expect outcome.fit.terms[at].is_near(terms[at], 30.0) }
+}
+
 test "the limit is seven medians, and at least five arcseconds" {
   expect outlier_limit([900, 10, 12, 3, 11]) == 77
   expect outlier_limit([0, 0, 0, 2]) == 5
