@@ -1,5 +1,7 @@
 // These tests run the real main on a simulated machine.
-import server/scenarios { CommandResult, check_all_or_nothing, read_file, run_command }
+import server/scenarios {
+  CommandResult, check_all_or_nothing, read_file, run_command, start_command,
+}
 import ./angle
 import ./made_up { Night, TermSize }
 import ./model { Terms }
@@ -92,6 +94,29 @@ test "a refused fit leaves the old model" with scenarios {
   with_tool(() => {
     expect run_command("- --out old.model", input: first_lines(5)).exit_code == 1
     expect read_file("old.model") == "old"
+  })
+}
+
+// No mount fits readings that each belong to the next star. On these nights the search never stops.
+test "terms that don't converge are refused, and leave the old model" with scenarios {
+  made = Night { seed: each(25, 36, 53), count: 12 }.sightings()
+  var mixed_up = copy made
+  for at in 0..12 { mixed_up[at].mount = made[(at + 1) % 12].mount }
+  with_tool(() => {
+    expect run_command("- --out old.model", input: made_up.csv(mixed_up))
+      == failure(1, "the terms don't settle: check the sightings' units and pier sides")
+    expect read_file("old.model") == "old"
+  })
+}
+
+test "the model is saved even if the report's reader has gone" with scenarios {
+  with_tool(() => {
+    tool = start_command("- --out old.model")
+    tool.close_output()
+    tool.type_text(example)
+    tool.close_input()
+    expect tool.wait_for_exit(1m) == 141
+    expect read_file("old.model") == example_model
   })
 }
 

@@ -1,5 +1,5 @@
 #!/bin/sh
-# Runs the built program on a long made-up night, and on a redirected standard input.
+# Runs the built program on a long made-up night, and with real redirections and links.
 set -e
 
 # A mount at the north pole of an airless Earth, whose only errors are IH = 360 and ID = -180. Every
@@ -27,3 +27,23 @@ code=0
 test "$code" = 2
 grep -q 'would replace the sightings' error
 test "$(wc -l < short.csv)" -eq 41
+
+# A link is the sightings under another name.
+ln short.csv hard.csv
+ln -s short.csv soft.csv
+for name in hard.csv soft.csv; do
+  code=0
+  "$PROGRAM" short.csv --out "$name" 2> error || code=$?
+  test "$code" = 2
+  grep -q 'would replace the sightings' error
+  head -n 41 night.csv | cmp - "$name"
+done
+
+# A report that can't be printed exits with 3. With --out, the model has been saved by then.
+for options in '' '--out saved.model'; do
+  code=0
+  "$PROGRAM" short.csv $options > /dev/full 2> error || code=$?
+  test "$code" = 3
+  grep -q '^pointing: the report is incomplete: ' error
+done
+cmp saved.model mount.model
