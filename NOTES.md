@@ -5,6 +5,9 @@
   to be the star's position of date (JNow). A J2000 position isn't precessed.
 - **Which mount software loads the file?** The spec names none, so the file is plain `NAME=value`
   lines, with the usual six names for an equatorial mount.
+- **Does that software apply the terms exactly, or to first order?** The fit is exact. Software that
+  adds first-order corrections does worse than the printed residuals near the pole and with large
+  terms, and the tool doesn't warn of it. README.md has the limit, and the exact steps.
 - **How far is "far beyond the rest"?** More than 7 times the median residual, and more than 5
   arcseconds.
 - **Is the horizon judged before or after refraction?** Before. A star that only refraction lifts

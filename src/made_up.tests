@@ -92,7 +92,7 @@ fn reading(
   (over, :west)
 }
 
-fn turned(x: F64, y: F64, by: F64) -> (F64, F64) {
+pub fn turned(x: F64, y: F64, by: F64) -> (F64, F64) {
   (x * by.cos() - y * by.sin(), x * by.sin() + y * by.cos())
 }
 

@@ -1,4 +1,5 @@
 import extra/dual { Dual }
+import ./made_up { TermSize }
 import ./sightings { PierSide }
 import ./sky { Air, LocalPosition, Site }
 
@@ -103,4 +104,129 @@ test "either sync puts the star dead center" (
 ) {
   observation = observe(LocalPosition { hour_angle, declination }, mount, pier)
   expect observation.syncs().all(terms => observation.residual(terms).total == 0)
+}
+
+// The rest of this file follows README.md's ways of applying a model, as a mount's software would.
+
+// Returns how many arcseconds a place is from where the model says that the mount points. The place
+// has x on the meridian, y to the west and z to the north.
+fn gap(place: Vec3<F64>, terms: Terms, mount: LocalPosition, pier: PierSide) -> F64 {
+  // This star's frame is the equatorial one, whose y is to the east.
+  modeled = observe(LocalPosition { hour_angle: 0, declination: 0 }, mount, pier).pointing(terms)
+  angle.arcseconds(space.angle_between(modeled, vec3(place.x, -place.y, place.z)))
+}
+
+fn in_radians(terms: Terms, pier: PierSide) -> Terms {
+  var signed = terms
+  for at, edit term in signed {
+    term *= if pier == :west and 1 <= at <= 3 { -angle.radians(1) } else { angle.radians(1) }
+  }
+
+  signed
+}
+
+fn exact_gap(terms: Terms, mount: LocalPosition, pier: PierSide) -> F64 {
+  [ih, id, ch, np, ma, me] = in_radians(terms, pier)
+  (h, d) = (angle.radians(mount.hour_angle) + ih, angle.radians(mount.declination) + id)
+  var x = ch.cos() * d.cos(), y = ch.sin(), z = ch.cos() * d.sin()
+  (z, y) = made_up.turned(z, y, np)
+  (x, y) = made_up.turned(x, y, h)
+  (x, z) = made_up.turned(x, z, me)
+  (y, z) = made_up.turned(y, z, ma)
+  gap(vec3(x, y, z), terms, mount, pier)
+}
+
+// `h` and `d` are where the corrections for CH, NP, MA and ME are worked out.
+fn first_order_gap(terms: Terms, mount: LocalPosition, pier: PierSide, h: F64, d: F64) -> F64 {
+  [ih, id, ch, np, ma, me] = in_radians(terms, pier)
+  hour_angle = angle.radians(mount.hour_angle)
+    + ih
+    + ch / d.cos()
+    + (np - ma * h.cos() + me * h.sin()) * d.tan()
+  declination = angle.radians(mount.declination) + id + ma * h.sin() + me * h.cos()
+  place = vec3(
+    declination.cos() * hour_angle.cos(),
+    declination.cos() * hour_angle.sin(),
+    declination.sin(),
+  )
+  gap(place, terms, mount, pier)
+}
+
+fn gap_at_reading(terms: Terms, mount: LocalPosition, pier: PierSide) -> F64 {
+  first_order_gap(
+    terms,
+    mount,
+    pier,
+    angle.radians(mount.hour_angle),
+    angle.radians(mount.declination),
+  )
+}
+
+// A millionth of an arcsecond allows for rounding.
+fn first_order_limit(terms: [F64], declination: F64) -> F64 {
+  terms.sum(term => term.abs()).powi(2) / (300_000.0 * declination.cos().abs()) + 1e-6
+}
+
+test "the exact steps give the model's pointing, for terms of any size" (
+  sizes: [angle.Difference; 6],
+  mount: LocalPosition,
+  pier: PierSide,
+) {
+  var terms = perfect_mount
+  for at, size in sizes { terms[at] = F64(size) }
+  expect exact_gap(terms, mount, pier) < 1e-6
+}
+
+test "the first-order corrections are within their limit" (
+  sizes: [TermSize; 6],
+  mount: LocalPosition,
+  pier: PierSide,
+) {
+  terms = made_up.terms_of(sizes)
+  expect gap_at_reading(terms, mount, pier)
+    <= first_order_limit(terms, angle.radians(mount.declination))
+}
+
+test "index errors that are added first don't count toward the limit, whatever their size" (
+  index_errors: [angle.Difference; 2],
+  sizes: [TermSize; 6],
+  mount: LocalPosition,
+  pier: PierSide,
+) {
+  var terms = made_up.terms_of(sizes)
+  (terms[0], terms[1]) = (F64(index_errors[0]), F64(index_errors[1]))
+  signed = in_radians(terms, pier)
+  (h, d) =
+    (angle.radians(mount.hour_angle) + signed[0], angle.radians(mount.declination) + signed[1])
+  expect first_order_gap(terms, mount, pier, h, d) <= first_order_limit(terms[2..], d)
+}
+
+// Returns the largest gap at one declination, over each degree of hour angle and both pier sides.
+fn worst_gap(terms: Terms, declination: angle.Latitude) -> F64 {
+  var worst = 0.0
+  for degrees in -179..=180 {
+    mount = LocalPosition { hour_angle: degrees * angle.degree, declination }
+    for pier in PierSide.all { worst = max(worst, gap_at_reading(terms, mount, pier)) }
+  }
+
+  worst
+}
+
+// One term alone, near the pole, comes closest.
+test "the limit holds for each term alone, and is less than twice the worst gap" {
+  var terms = perfect_mount
+  at = each(0..term_count)
+  terms[at] = 600.0
+  limit = first_order_limit(terms, angle.radians(angle.quarter_turn - 480))
+  expect worst_gap(terms, angle.quarter_turn - 480) <= limit
+  if at >= 4 {
+    expect worst_gap(terms, angle.quarter_turn - 480) > limit / 2.0
+  }
+}
+
+test "the gaps are those in README.md's table" {
+  declinations: [angle.Latitude; 3] = [162_000, 288_000, 321_480]
+  rough: Terms = [0.0, 0.0, 600.0, 0.0, 1800.0, -1800.0]
+  expect declinations.map(at => worst_gap(made_up.terms, at).round()) == [2.0, 7.0, 90.0]
+  expect declinations.map(at => worst_gap(rough, at).round()) == [32.0, 149.0, 2204.0]
 }
