@@ -10,6 +10,11 @@
   terms, and the tool doesn't warn of it. README.md has the limit, and the exact steps.
 - **How far is "far beyond the rest"?** More than 7 times the median residual, and more than 5
   arcseconds.
+- **Should a sighting that the others can't check be left out?** It's kept, so rule 6 can fail when
+  only one or two sightings are on one side of the pier: the terms bend to suit a wrong one, and its
+  residual isn't far beyond the rest. With one alone among 15, a star that was 6 arcminutes off
+  stayed in on about 1 made-up night in 6, and one that was a degree off on 1 in 70. Judging each
+  sighting against a fit without it would catch more, but would throw out good ones there too.
 - **Is the horizon judged before or after refraction?** Before. A star that only refraction lifts
   into view is rejected, since the correction is least sure there.
 

@@ -78,6 +78,25 @@ test "three wrong stars among fifteen don't hide one another" {
   expect settle(made).outlier_lines() == [2, 3, 4]
 }
 
+// With fewer on its side, the terms can bend to suit a wrong star. NOTES.md has the question.
+test "a wrong star is found if it's one of just three on its side of the pier" {
+  all = Night { seed: u64(each(0..40)), count: 60, noise: 10.0 }.sightings()
+  var made = all.filter(it => it.pier == :west)[..3] + all.filter(it => it.pier == :east)[..12]
+  made[0].mount.hour_angle = angle.wrap(made[0].mount.hour_angle + each(900, -3600))
+  expect settle(made).outlier_lines() == [made[0].line]
+}
+
+test "fewer than one in a hundred good nights of twelve sightings are refused" {
+  var refused = 0
+  for seed in 0..1000 {
+    _ = settle(Night { seed: u64(seed), count: 12, noise: 10.0 }.sightings()) catch _ {
+      refused += 1
+    }
+  }
+
+  expect refused < 10
+}
+
 test "a smaller outlier shows once the larger ones are gone" {
   var made = Night { count: 40, noise: 10.0 }.sightings()
   for at in 0..14 {
