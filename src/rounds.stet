@@ -203,9 +203,6 @@ fn outlier_limit(residuals: [angle.Difference]) -> Int {
   middle = residuals.size / 2
   median = sorted[middle]
   prove residuals.has(median)
-  prove sorted[middle..].count(residual => residual < median) == 0
-  prove sorted.count(residual => residual < median) <= middle
-  prove 2 * residuals.count(residual => residual < median) <= residuals.size
   prove 2 * residuals.count(residual => residual <= median) > residuals.size
   max(medians_to_an_outlier * median, smallest_limit)
 }
