@@ -29,6 +29,22 @@ test "no change to a term makes the sum of squares smaller" (seed: u64, flips: B
   }
 }
 
+test "every sighting of a long night counts, whatever their order" {
+  made = Night { count: each(101, 3001), noise: 30.0 }.sightings()
+  (forward, backward) = (fit_all(made), fit_all(made.reversed()))
+  for at in 0..term_count {
+    expect forward.terms[at].is_near(backward.terms[at], 1e-6)
+    expect forward.uncertainties[at].is_near(backward.uncertainties[at], 1e-6)
+  }
+
+  // Taking each sighting twice changes only the degrees of freedom.
+  shrinkage = (F64(2 * made.size - 6) / F64(4 * made.size - 6)).sqrt()
+  twice = fit_all(made + made)
+  for at in 0..term_count {
+    expect twice.uncertainties[at].is_near(forward.uncertainties[at] * shrinkage, 1e-6)
+  }
+}
+
 test "the uncertainties match how far the terms scatter over many nights" {
   nights = 600
   var squared_errors = [0.0; term_count]
