@@ -59,11 +59,17 @@ spec fn is_fair_round(before: [Entry], after: [Entry], round: Int) -> Bool {
     and kept_observations(before) returns _
     and kept_count(before) >= 12
     and cutoff_for(kept_observations(before)) returns cutoff
-    and every at in 0..before.size {
-      if before[at].verdict is :kept {
-        cutoff.is_exceeded_by(before[at]) returns _
-          and (after[at].verdict == :outlier(round)) == cutoff.is_exceeded_by(before[at])
-      }
+    and every at in 0..before.size { follows_cutoff(before[at], after[at], cutoff, round) }
+}
+
+// Whether a kept sighting was thrown out if it was over the limit, and otherwise stayed.
+spec fn follows_cutoff(before: Entry, after: Entry, cutoff: Cutoff, round: Int) -> Bool {
+  if before.verdict is not :kept { return true }
+  cutoff.is_exceeded_by(before) returns _
+    and if cutoff.is_exceeded_by(before) {
+      after.verdict == :outlier(round)
+    } else {
+      after.verdict is :kept
     }
 }
 
@@ -217,23 +223,22 @@ fn throw_out(edit entries: List<Entry>, cutoff: Cutoff, round: Int) -> Int {
     if (old entries)[at].verdict is not :kept { entries[at].verdict == (old entries)[at].verdict }
   }
 
-  // A kept sighting is thrown out if it's over the limit, and otherwise stays.
   claim every at in 0..entries.size {
-    if (old entries)[at].verdict is :kept {
-      cutoff.is_exceeded_by((old entries)[at]) returns _
-        and if cutoff.is_exceeded_by((old entries)[at]) {
-          entries[at].verdict == :outlier(round)
-        } else {
-          entries[at].verdict is :kept
-        }
-    }
+    follows_cutoff((old entries)[at], entries[at], cutoff, round)
   }
 
   claim if result == 0 { identical(entries, old entries) }
   claim result >= 0 and kept_count(entries) == kept_count(old entries) - result
 
   var count = 0
-  for edit entry in entries {
+  for done, edit entry in entries {
+    // These two keep the proof quick.
+    invariant every at in 0..done {
+      follows_cutoff((old entries)[at], entries[at], cutoff, round)
+    }
+
+    invariant every at in done..entries.size { identical(entries[at], (old entries)[at]) }
+
     if entry.is_kept() and cutoff.is_exceeded_by(entry) {
       entry.verdict = :outlier(round)
       count += 1
