@@ -32,8 +32,10 @@
 - Every angle that's read is rounded to a whole arcsecond. A difference of exactly half a turn is
   positive.
 - Refraction is Saemundsson's formula. Sidereal time is the mean one, with UTC taken for UT1.
+- The median of an even number of residuals is the larger of the two in the middle.
 - Each round judges outliers against a fit that gives far-off sightings less weight, so that wrong
   stars can't hide one another. The printed terms and residuals come from the plain fit.
+- The mount needn't have been synced: IH and ID may be of any size, and are given within half a turn.
 - An outlier's residual is printed too. A sighting below the horizon has none.
 - A fit is also refused if the sightings can't tell the terms apart, as when they share one
   declination, or if the terms don't converge.
