@@ -128,6 +128,14 @@ test "the model never replaces the sightings" with scenarios {
   })
 }
 
+test "sightings that come through a pipe aren't replaced" with scenarios {
+  with_tool(() => {
+    expect run_command("- --out night.csv", input: example)
+      == failure(2, "--out would replace the sightings")
+    expect read_file("night.csv") == example
+  })
+}
+
 test "a model that can't be saved exits with 3" with scenarios {
   with_tool(() => {
     expect run_command("night.csv --out nowhere/new.model")
