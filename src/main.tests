@@ -1,6 +1,6 @@
 // These tests run the real main on a simulated machine.
 import server/scenarios {
-  CommandResult, check_all_or_nothing, read_file, run_command, start_command,
+  CommandResult, check_all_or_nothing, read_file, run_command, start_command, write_file,
 }
 import ./angle
 import ./made_up { Night, TermSize }
@@ -133,6 +133,27 @@ test "sightings that come through a pipe aren't replaced" with scenarios {
     expect run_command("- --out night.csv", input: example)
       == failure(2, "--out would replace the sightings")
     expect read_file("night.csv") == example
+  })
+}
+
+// The file may be one that the astronomer has to filter or convert before the tool can read it.
+test "no file of sightings is replaced, whichever sightings are fitted" (
+  seed: u64,
+  count: u8,
+  notes: List<u8>,
+  is_in_capitals: Bool,
+  has_semicolons: Bool,
+  is_piped: Bool,
+) with scenarios {
+  var text = made_up.csv(Night { seed, count: Int(count) }.sightings())
+  if is_in_capitals { text = text.upper_ascii() }
+  if has_semicolons { text = text.replace(",", ";") }
+  contents = concat([notes, "\n", text])
+  with_tool(() => {
+    write_file("other.csv", contents)
+    ran = run_command("{if is_piped { "-" } else { "night.csv" }} -o other.csv", input: example)
+    expect scenarios.read_file_bytes("other.csv") == contents
+    expect ran == failure(2, "--out would replace the sightings")
   })
 }
 
