@@ -41,3 +41,5 @@
   declination, or if the terms don't converge.
 - One cell that can't be read, or a column with an unknown name, refuses the whole file.
 - Each sighting uses its own site and air. All are taken to be of one setup of the mount.
+- `--out` takes a file for sightings if its first 64 KB name all the required columns. It also
+  refuses a file that it can't read to find out.

@@ -63,13 +63,30 @@ fn print(text: Str) {
 const standard_input: Path = "/dev/stdin"
 
 fn check_destination(source: Path?, destination: Path) {
-  is_source = io.is_same_file(source else standard_input, destination) catch e {
+  is_sightings = would_replace_sightings(source, destination) catch e {
     fail Failure { exit: :bad_input, message: "{e}" }
   }
 
-  if is_source {
+  if is_sightings {
     fail Failure { exit: :bad_input, message: "--out would replace the sightings" }
   }
+}
+
+// Sightings may reach the tool through a pipe, or be another night's, so it isn't enough that the
+// destination is a different file from the source.
+fn would_replace_sightings(source: Path?, destination: Path) -> Bool {
+  io.is_same_file(source else standard_input, destination) or holds_sightings(destination)
+}
+
+// How far into a file to look for a header.
+const header_bytes = 65_536
+
+fn holds_sightings(path: Path) -> Bool {
+  // Reading a pipe or a terminal would wait, and saving to one replaces nothing.
+  if io.stat(path)?.kind != some(:file) { return false }
+  var start = List<u8>()
+  io.open(path).read_with(max_bytes: header_bytes, chunk => start.extend(chunk))
+  sightings.has_header(start)
 }
 
 fn save(destination: Path, model_file: Str) {
@@ -94,6 +111,8 @@ fn run(options: Options) {
       not is_same and first == (options.sightings.path() else standard_input) and second == path
     }
   }
+
+  claim before save(path, _) { holds_sightings(path) returned false }
 
   // There's one fit, of the sightings that were read, so what's saved and what's printed agree.
   claim rounds.settle.calls.size <= 1

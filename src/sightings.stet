@@ -46,6 +46,12 @@ pub fn parse(text: Str) -> List<Sighting> {
   read_rows(text) catch csv.ParseError(e) { fail InvalidInput { message: "{e}" } }
 }
 
+// Whether these bytes name every required column, even if `parse` couldn't read them as they are.
+pub fn has_header(bytes: [u8]) -> Bool {
+  lowered = bytes.lower_ascii()
+  Column.all.all(column => not column.is_required or lowered.contains(column.name))
+}
+
 fn read_rows(text: Str) -> List<Sighting> {
   var reader = csv.named_reader(text, ','), sightings = List<Sighting>()
   reader.rename_columns(name => name.trim().lower_ascii())

@@ -39,6 +39,19 @@ for name in hard.csv soft.csv; do
   head -n 41 night.csv | cmp - "$name"
 done
 
+# A pipe hides which file the sightings came from.
+code=0
+cat short.csv | "$PROGRAM" - --out short.csv 2> error || code=$?
+test "$code" = 2
+head -n 41 night.csv | cmp - short.csv
+
+# A model can still go to a pipe, which mustn't be read to see what it holds.
+mkfifo pipe
+cat pipe > piped.model &
+"$PROGRAM" short.csv --out pipe > report
+wait
+cmp piped.model mount.model
+
 # A report that can't be printed exits with 3. With --out, the model has been saved by then.
 for options in '' '--out saved.model'; do
   code=0
