@@ -26,10 +26,13 @@ pub data Night {
   terms: Terms = terms,
   noise: F64 = 0.0,  // The standard deviation on each axis, in arcseconds.
   flips: Bool = true,
+  declinations: (Int, Int) = (-75 * angle.degree, 75 * angle.degree),  // The least and the most.
+  reach: Int = angle.half_turn,  // How far from the meridian the stars may be.
   near_pole: Int = 0,  // How many of the stars are about as near the visible pole as it can point.
 }
 
-// Returns those near the pole, and then sightings from all over the sky. None is near the horizon.
+// Returns those near the pole, and then sightings from the rest of the sky. None is near the
+// horizon.
 pub fn Night.sightings(self) -> List<Sighting> {
   site = Site { latitude: @latitude, longitude: @longitude }
   blind_spot = angle.nearest(@terms[2].abs() + @terms[3].abs()).abs()
@@ -40,11 +43,11 @@ pub fn Night.sightings(self) -> List<Sighting> {
       declination: if made.size < @near_pole {
         @latitude.sign() * (angle.quarter_turn - rng.below(angle.degree + blind_spot))
       } else {
-        rng.between(-75 * angle.degree, 75 * angle.degree)
+        rng.between(@declinations.0, @declinations.1)
       },
     }
 
-    if site.altitude(star) < 10 * angle.degree { continue }
+    if star.hour_angle.abs() > @reach or site.altitude(star) < 10 * angle.degree { continue }
     side: PierSide = if @flips and star.hour_angle < 0 { :west } else { :east }
     seen = site.refracted(star, @air)
     declination = sky.latitude_of(seen) + rng.normal() * @noise * angle.radians(1)

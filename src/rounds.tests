@@ -162,6 +162,37 @@ test "a mount that was never synced is found, even if some of the syncs are on w
   for at in 0..model.term_count { expect outcome.fit.terms[at].is_near(terms[at], 30.0) }
 }
 
+// Within a few times their uncertainties, which are large if the stars are close together.
+fn expect_terms_are_found(fitted: Fit, known: Terms) {
+  for at in 0..model.term_count {
+    expect F64(angle.nearest(fitted.terms[at] - known[at]).abs()) < 8.0 * fitted.uncertainties[at]
+  }
+}
+
+test "a rough mount's terms aren't turned over when one star is followed across the meridian" {
+  terms: Terms = [4665.0, 646.0, -2961.0, -761.0, -7513.0, -9097.0]
+  declinations = (20 * angle.degree, 20 * angle.degree + 1)
+  made = Night { seed: u64(each(0..20)), terms, declinations, count: 15, noise: 10.0 }.sightings()
+  expect_terms_are_found(settle(made).fit, terms)
+}
+
+test "a polar axis that's 15 degrees out is found from a balcony, despite a wrong star" {
+  terms: Terms = [-1413.0, -15_467.0, 454.0, 32.0, -53_700.0, 54_023.0]
+  var made = Night {
+    seed: u64(each(0..20)),
+    terms,
+    declinations: (-20 * angle.degree, 30 * angle.degree),
+    reach: 45 * angle.degree,
+    count: 15,
+    noise: 10.0,
+  }.sightings()
+
+  made[5].mount.declination += 5 * angle.degree
+  outcome = settle(made)
+  expect outcome.outlier_lines() == [7]
+  expect_terms_are_found(outcome.fit, terms)
+}
+
 test "the limit is seven medians, and at least five arcseconds" {
   expect outlier_limit([900, 10, 12, 3, 11]) == 77
   expect outlier_limit([0, 0, 0, 2]) == 5
