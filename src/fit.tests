@@ -19,6 +19,18 @@ test "known terms are found from anywhere on Earth, up to the rounding of the re
   for at in 0..term_count { expect fit.terms[at].is_near(known[at], 1.0) }
 }
 
+test "wherever the search starts, CH, NP and ME end within a quarter turn" (
+  seed: u64,
+  sizes: [angle.Difference; 6],
+) {
+  observations = made_up.observations(Night { seed }.sightings())
+  if observations.size < min_sightings { panic("the test makes enough") }
+  var start = model.perfect_mount
+  for at, size in sizes { start[at] = F64(size) }
+  fit = least_squares(observations, start) catch _ { return }
+  expect [2, 3, 5].all(at => fit.terms[at].abs() <= 324_000.0)
+}
+
 test "no change to a term makes the sum of squares smaller" (seed: u64, flips: Bool) {
   made = Night { seed, flips, noise: 30.0 }.sightings()
   (observations, best) = (made_up.observations(made), fit_all(made).terms)

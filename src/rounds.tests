@@ -193,6 +193,43 @@ test "a polar axis that's 15 degrees out is found from a balcony, despite a wron
   expect_terms_are_found(outcome.fit, terms)
 }
 
+type PolarError = Int where -20 * angle.degree <= it <= 20 * angle.degree
+type Southmost = Int where -20 <= it <= 50
+type Span = Int where 15 <= it <= 30
+type Reach = Int where 20 <= it <= 180
+
+// The fit can't be the best one if the mount's real terms suit the sightings better.
+test "any mount is found from any window on the sky" (
+  seed: u64,
+  flips: Bool,
+  index_errors: [angle.Difference; 2],
+  tilts: [made_up.TermSize; 2],
+  polar_errors: [PolarError; 2],
+  southmost: Southmost,
+  span: Span,
+  reach: Reach,
+) {
+  var terms = model.perfect_mount
+  for at, size in [index_errors[0], index_errors[1], tilts[0], tilts[1]] { terms[at] = F64(size) }
+  (terms[4], terms[5]) = (F64(polar_errors[0]), F64(polar_errors[1]))
+  var made = Night {
+    seed,
+    flips,
+    terms,
+    declinations: (southmost * angle.degree, (southmost + span) * angle.degree),
+    reach: reach * angle.degree,
+    count: 40,
+    noise: 2.0,
+  }.sightings()
+
+  made[5].mount.declination -= made[5].mount.declination.sign() * 5 * angle.degree
+  outcome = settle(made)
+  kept = kept_observations(outcome.entries)
+  expect outcome.outlier_lines() == [7]
+  expect fit.sum_of_squares(kept, outcome.fit.terms) <= fit.sum_of_squares(kept, terms)
+  expect_terms_are_found(outcome.fit, terms)
+}
+
 test "the limit is seven medians, and at least five arcseconds" {
   expect outlier_limit([900, 10, 12, 3, 11]) == 77
   expect outlier_limit([0, 0, 0, 2]) == 5
