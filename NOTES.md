@@ -36,6 +36,7 @@
 - Each round judges outliers against a fit that gives far-off sightings less weight, so that wrong
   stars can't hide one another. The printed terms and residuals come from the plain fit.
 - The mount needn't have been synced: IH and ID may be of any size, and are given within half a turn.
+  Of the sets of terms that point the mount alike, it's the one with CH, NP and ME within 90 degrees.
 - An outlier's residual is printed too. A sighting below the horizon has none.
 - A fit is also refused if the sightings can't tell the terms apart, as when they share one
   declination, or if the terms don't converge.

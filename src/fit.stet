@@ -53,7 +53,11 @@ pub fn least_squares(observations: [Observation], start: Terms) -> Fit {
 pub fn robust_terms(observations: [Observation]) -> Terms {
   proved require observations.size >= min_sightings
 
-  var terms = first_guess(observations)
+  robust_search(observations, first_guess(observations))
+}
+
+fn robust_search(observations: [Observation], start: Terms) -> Terms {
+  var terms = start
   for _ in 0..max_steps {
     // Readings are in whole arcseconds, so a smaller scale would only weigh their rounding.
     scale = 2.0 * max(median_miss(observations, terms), 1.0)
@@ -65,25 +69,36 @@ pub fn robust_terms(observations: [Observation]) -> Terms {
   terms
 }
 
-// This many sightings are tried, since some may be of the wrong star.
+// Guesses are tried on this many sightings at most, so that a long night doesn't take longer.
+const sample_size = 50
+
+// This many sightings are synced on, since some may be of the wrong star.
 const sync_count = 8
 
 // A mount that was never synced may have any index error on either axis. Searching from far away
-// can end at the wrong terms, so start from a sync on whichever of a few sightings suits the rest
-// best.
+// can end at the wrong terms, so search from syncs on a few sightings, and see which ends best.
+// Which starts best is no guide, since in a small part of the sky a sync on the wrong side of the
+// pier can suit the rest better than the right one.
 fn first_guess(observations: [Observation]) -> Terms {
   // Most mounts are synced already, and for those the other guesses would only take time.
   if median_miss(observations, model.perfect_mount) < F64(angle.degree) {
     return model.perfect_mount
   }
 
-  var guesses: List<Terms> = [model.perfect_mount]
-  for at in 0..sync_count {
-    guesses.extend(observations[at * observations.size / sync_count].syncs())
-  }
+  var starts: List<Terms> = [model.perfect_mount]
+  for observation in spread(observations, sync_count) { starts.extend(observation.syncs()) }
 
+  // If the sample can't tell the terms apart, all the sightings still might.
+  sample = spread(observations, sample_size)
+  guesses = starts.map(start => robust_search(sample, start) catch _ { start })
   misses = guesses.map(guess => median_miss(observations, guess))
   guesses[misses.find_min_by(miss => miss) else panic("there's always a guess")]
+}
+
+// Returns up to `count` of the observations, evenly spaced.
+fn spread(observations: [Observation], count: Int) -> List<Observation> {
+  size = min(count, observations.size)
+  List.filled_by(size, at => observations[at * observations.size / size])
 }
 
 fn median_miss(observations: [Observation], terms: Terms) -> F64 {
@@ -113,15 +128,10 @@ fn step_from(
   equations.solve() else fail Refusal.undetermined
 }
 
-// Adds a step to the terms, and keeps each within half a turn.
 fn moved(terms: Terms, step: Solution<term_count>) -> Terms {
   var next = terms
-  for at in 0..term_count {
-    next[at] += step.unknowns[at]
-    next[at] -= (next[at] / F64(angle.turn)).round() * F64(angle.turn)
-  }
-
-  next
+  for at in 0..term_count { next[at] += step.unknowns[at] }
+  model.upright(next)
 }
 
 fn is_negligible(step: Solution<term_count>) -> Bool {

@@ -99,7 +99,7 @@ test "a refused fit leaves the old model" with scenarios {
 
 // No mount fits readings that each belong to the next star. On these nights the search never stops.
 test "terms that don't converge are refused, and leave the old model" with scenarios {
-  made = Night { seed: each(25, 36, 53), count: 12 }.sightings()
+  made = Night { seed: each(25, 36, 82), count: 12 }.sightings()
   var mixed_up = copy made
   for at in 0..12 { mixed_up[at].mount = made[(at + 1) % 12].mount }
   with_tool(() => {

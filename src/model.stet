@@ -1,4 +1,5 @@
 // The six-term model: where a mount really points, given what it reads.
+import arrays
 import vectors { Vec3, vec3 }
 import extra/dual { Elementary }
 import extra/space { Quat }
@@ -21,6 +22,28 @@ pub table Term      | code: Str | meaning: Str {
 pub type Terms = [F64; term_count]
 
 pub const perfect_mount: Terms = [0.0; term_count]
+
+// Eight sets of terms point a mount in just the same way, since a part that's tilted past a quarter
+// turn can be made up for by half a turn of the axes. Returns the set with no such tilt, which is
+// the only one that first-order corrections suit, and with each term within half a turn.
+pub fn upright(terms: Terms) -> Terms {
+  half_turn = F64(angle.half_turn)
+  var [ih, id, ch, np, ma, me] = terms
+  if is_turned_over(ch) { (ch, id) = (half_turn - ch, id + half_turn) }
+  if is_turned_over(np) {
+    (np, ih, id) = (half_turn - np, ih + half_turn, id + half_turn)
+  }
+
+  if is_turned_over(me) {
+    (me, ih, ma) = (half_turn - me, ih + half_turn, ma + half_turn)
+  }
+
+  arrays.map([ih, id, ch, np, ma, me], term => wrapped(term))
+}
+
+fn is_turned_over(tilt: F64) -> Bool { wrapped(tilt).abs() > F64(angle.quarter_turn) }
+
+fn wrapped(term: F64) -> F64 { term - (term / F64(angle.turn)).round() * F64(angle.turn) }
 
 // A sighting above the horizon, corrected for refraction and ready to be fitted.
 pub type Observation {

@@ -106,6 +106,16 @@ test "either sync puts the star dead center" (
   expect observation.syncs().all(terms => observation.residual(terms).total == 0)
 }
 
+test "upright terms point the mount in the same way" (
+  sizes: [angle.Difference; 6],
+  mount: LocalPosition,
+  pier: PierSide,
+) {
+  terms = arrays.map(sizes, size => F64(size))
+  observation = observe(LocalPosition { hour_angle: 0, declination: 0 }, mount, pier)
+  expect (observation.pointing(upright(terms)) - observation.pointing(terms)).length() < 1e-12
+}
+
 // The rest of this file follows README.md's ways of applying a model, as a mount's software would.
 
 // Returns how many arcseconds a place is from where the model says that the mount points. The place

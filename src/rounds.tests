@@ -193,6 +193,22 @@ test "a polar axis that's 15 degrees out is found from a balcony, despite a wron
   expect_terms_are_found(outcome.fit, terms)
 }
 
+// Here the syncs that start out best are all on the wrong side of the pier.
+test "a mount that's half a turn out is found from a narrow window" {
+  terms: Terms = [634_764.0, 0.0, 0.0, 0.0, 0.0, 46_751.0]
+  var made = Night {
+    seed: 0,
+    terms,
+    declinations: (0, 15 * angle.degree),
+    reach: 21 * angle.degree,
+    count: 40,
+    noise: 2.0,
+  }.sightings()
+
+  made[5].mount.declination -= made[5].mount.declination.sign() * 5 * angle.degree
+  expect_terms_are_found(settle(made).fit, terms)
+}
+
 type PolarError = Int where -20 * angle.degree <= it <= 20 * angle.degree
 type Southmost = Int where -20 <= it <= 50
 type Span = Int where 15 <= it <= 30
