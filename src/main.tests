@@ -55,6 +55,17 @@ test "one star sighted many times is refused" with scenarios {
   })
 }
 
+test "rows that are pasted in again don't count toward the twelve" with scenarios {
+  rows = [1, 8, 11].map(at => "\n{example.lines()[at]}").join("")
+  with_tool(() => {
+    ran = run_command("-", input: first_lines(1) + rows.repeat(4))
+    expect ran.exit_code == 1
+    expect ran.stderr.starts_with(
+      "pointing: a fit needs 12 sightings, and only 3 can be used\n  line 5: repeats line 2\n"
+    )
+  })
+}
+
 test "input that can't be read exits with 2" with scenarios {
   with_tool(() => {
     expect run_command("missing") == failure(2, `"missing": no such file or folder`)
