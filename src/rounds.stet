@@ -82,10 +82,28 @@ spec fn holds_each(entries: [Entry], sightings: [Sighting]) -> Bool {
     and every at in 0..sightings.size { identical(entries[at].sighting, sightings[at]) }
 }
 
+// Whether two rows record the same star and reading, at the same place and sidereal time.
+spec fn is_same_sighting(a: Sighting, b: Sighting) -> Bool {
+  a.site == b.site and a.star == b.star and a.mount == b.mount and a.pier == b.pier
+}
+
+spec fn keeps_none_twice(entries: [Entry]) -> Bool {
+  every later in 0..entries.size {
+    if entries[later].verdict is :kept {
+      every at in 0..later {
+        not is_same_sighting(entries[at].sighting, entries[later].sighting)
+      }
+    }
+  }
+}
+
 pub fn settle(sightings: [Sighting]) -> Outcome {
   claim terminates
   claim if succeeds { 1 <= result.rounds <= sightings.size }
   claim if succeeds { kept_count(result.entries) >= 12 }
+
+  // Those are different sightings, however many times each is in the file.
+  claim if succeeds { keeps_none_twice(result.entries) }
 
   // Every sighting is accounted for, in order.
   claim if succeeds { holds_each(result.entries, sightings) }

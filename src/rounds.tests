@@ -45,6 +45,16 @@ test "a star on the horizon is used, and one an arcsecond below it changes nothi
   expect below.fit == settle(made).fit
 }
 
+test "copies of any sightings leave the model and its uncertainties as they were" (
+  seed: u64,
+  copied: List<u8>,
+) {
+  var made = Night { seed, noise: 10.0 }.sightings()
+  made[0].mount.declination += angle.degree
+  copies = copied.map(at => Sighting { ..made[Int(at) % made.size], line: 99, name: "again" })
+  expect settle(made + copies).fit == settle(made).fit
+}
+
 // The mount may read anything at all for up to a fifth of the sightings.
 test "wrong stars are thrown out, and the model is that of the good ones" (
   seed: u64,
