@@ -22,7 +22,7 @@
 1. Two angles are never more than half a turn apart: 359.9 and 0.1 degrees are 0.2 degrees apart.
 2. A sighting below the horizon never takes part in a fit.
 3. A sighting that was thrown out never comes back, so there are no more rounds than sightings.
-4. I never get a model from fewer than 12 sightings.
+4. I never get a model from fewer than 12 different sightings.
 5. The terms are the least-squares fit of just the sightings that are shown as kept, after refraction.
 6. A wrong star doesn't spoil my model, and doesn't take my good sightings with it.
 7. The model file holds the terms that were printed. It never replaces my sightings, and a refused
@@ -37,7 +37,9 @@
   stars can't hide one another. The printed terms and residuals come from the plain fit.
 - The mount needn't have been synced: IH and ID may be of any size, and are given within half a turn.
   Of the sets of terms that point the mount alike, it's the one with CH, NP and ME within 90 degrees.
-- An outlier's residual is printed too. A sighting below the horizon has none.
+- A row repeats an earlier one if it has the same site, pier side, and hour angles and declinations of
+  the star and the mount. Its name and air don't matter. The same star at another time is a new sighting.
+- The residual of an outlier or a repeat is printed too. A sighting below the horizon has none.
 - A fit is also refused if the sightings can't tell the terms apart, as when they share one
   declination, or if the terms don't converge.
 - One cell that can't be read, or a column with an unknown name, refuses the whole file.

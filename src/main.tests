@@ -49,8 +49,13 @@ test "too few sightings are refused, with what became of the others" with scenar
 }
 
 test "one star sighted many times is refused" with scenarios {
+  var text = first_lines(1)
+  for second in 10..30 {
+    text.add("\n{example.lines()[1].replace(":00Z", ":{second}Z")}")
+  }
+
   with_tool(() => {
-    expect run_command("-", input: first_lines(1) + "\n{example.lines()[1]}".repeat(20))
+    expect run_command("-", input: text)
       == failure(1, "the sightings can't tell the terms apart: spread them over more of the sky")
   })
 }

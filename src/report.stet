@@ -97,6 +97,7 @@ fn describe(verdict: Verdict) -> Text {
   match verdict {
     :kept => "kept"
     :below_horizon => "below the horizon"
+    :repeat(line) => "repeats line {line}"
     :outlier(round) => "outlier in round {round}"
   }
 }

@@ -2,15 +2,17 @@
 import ./angle
 import ./fit { Fit, min_sightings }
 import ./model { Observation, Terms }
-import ./sightings { Sighting }
+import ./sightings { PierSide, Sighting }
+import ./sky { LocalPosition, Site }
 
-pub type Verdict = kept | below_horizon | outlier(round: Int)
+pub type Verdict = kept | below_horizon | repeat(of_line: Int) | outlier(round: Int)
 
 pub type Entry { pub readonly sighting: Sighting, pub readonly verdict: Verdict }
   claim (@verdict is :below_horizon) == (@sighting.altitude() < 0)
 
-fn Entry.new(sighting: Sighting) -> Entry {
-  Entry { sighting, verdict: if sighting.is_below_horizon() { :below_horizon } else { :kept } }
+fn Entry.new(sighting: Sighting, earlier_line: Int?) -> Entry {
+  if sighting.is_below_horizon() { return Entry { sighting, verdict: :below_horizon } }
+  Entry { sighting, verdict: if earlier_line is some(line) { :repeat(line) } else { :kept } }
 }
 
 pub fn Entry.is_kept(self) -> Bool { @verdict is :kept }
@@ -97,13 +99,51 @@ spec fn keeps_none_twice(entries: [Entry]) -> Bool {
   }
 }
 
+spec fn marks_only_repeats(entries: [Entry]) -> Bool {
+  every later in 0..entries.size {
+    if entries[later].verdict is :repeat(line) {
+      any at in 0..later {
+        entries[at].sighting.line == line
+          and is_same_sighting(entries[at].sighting, entries[later].sighting)
+      }
+    }
+  }
+}
+
+// Sets aside what no fit may use. A copy of a row would pass for a second opinion.
+fn screen(sightings: [Sighting]) -> List<Entry> {
+  claim holds_each(result, sightings)
+  claim keeps_none_twice(result) and marks_only_repeats(result)
+  claim every entry in result { entry.verdict is not :outlier(_) }
+
+  var entries = List<Entry>()
+  var firsts = Map<Identity, Int>()
+  for at, sighting in sightings {
+    invariant every seen, first in firsts { 0 <= first < at and seen == identity(sightings[first]) }
+
+    key = identity(sighting)
+    entries.push(Entry(sighting, firsts.get(key).map(first => sightings[first].line)))
+    if not firsts.has(key) { firsts[key] = at }
+  }
+
+  entries
+}
+
+type Identity = (Site, LocalPosition, LocalPosition, PierSide)
+
+fn identity(sighting: Sighting) -> Identity {
+  (sighting.site, sighting.star, sighting.mount, sighting.pier)
+}
+
 pub fn settle(sightings: [Sighting]) -> Outcome {
   claim terminates
   claim if succeeds { 1 <= result.rounds <= sightings.size }
   claim if succeeds { kept_count(result.entries) >= 12 }
 
   // Those are different sightings, however many times each is in the file.
-  claim if succeeds { keeps_none_twice(result.entries) }
+  claim if succeeds {
+    keeps_none_twice(result.entries) and marks_only_repeats(result.entries)
+  }
 
   // Every sighting is accounted for, in order.
   claim if succeeds { holds_each(result.entries, sightings) }
@@ -136,7 +176,9 @@ pub fn settle(sightings: [Sighting]) -> Outcome {
 
   // A refusal for too few counts every sighting, and its outliers were over their limits too.
   claim if fails TooFew(refusal) {
-    kept_count(refusal.entries) < 12 and holds_each(refusal.entries, sightings)
+    kept_count(refusal.entries) < 12
+      and holds_each(refusal.entries, sightings)
+      and marks_only_repeats(refusal.entries)
   }
 
   claim if fails TooFew(refusal) {
@@ -145,7 +187,7 @@ pub fn settle(sightings: [Sighting]) -> Outcome {
     }
   }
 
-  var entries = sightings.map(sighting => Entry(sighting)), round = 1
+  var entries = screen(sightings), round = 1
   loop {
     decreases kept_count(entries)
     invariant 1 <= round <= sightings.size + 1 - kept_count(entries)
