@@ -8,9 +8,9 @@ test "a term is rounded to a tenth, and is never a negative zero" {
   expect term_value(terms, :collimation) == "-12.3"
 }
 
-// Returns the sightings of one night after those of another, as the lines of one file.
-fn joined(first: Night, second: Night) -> List<Sighting> {
-  var made = first.sightings() + second.sightings()
+// Joins two lists, and numbers their lines afresh.
+fn in_one_file(first: [Sighting], second: [Sighting]) -> List<Sighting> {
+  var made = first + second
   for at, edit sighting in made { sighting.line = at + 2 }
   made
 }
@@ -29,7 +29,44 @@ test "a wrong star doesn't go unnoticed if it's the only one in the north" {
   }
 
   north = Night { ..south, count: 1, declinations: (70 * angle.degree, 80 * angle.degree) }
-  var made = joined(north, south)
+  var made = in_one_file(north.sightings(), south.sightings())
   made[0].mount.hour_angle = angle.wrap(made[0].mount.hour_angle + 3600)
   expect is_first_line_flagged(rounds.settle(made))
+}
+
+type Step = Int where -1 <= it <= 1
+type Few = Int where 1 <= it <= 3
+
+// The wrong star is one of a few that stand apart: in the north, or across the pier from the rest.
+test "a wrong star is thrown out or warned of, or else does little harm" (
+  seed: u64,
+  few: Few,
+  is_across_pier: Bool,
+  west: Step,
+  north: Step,
+) {
+  south = Night {
+    seed,
+    count: 16,
+    noise: 10.0,
+    flips: false,
+    declinations: (-20 * angle.degree, 35 * angle.degree),
+  }
+
+  apart = if is_across_pier {
+    Night { seed: seed +% 1, count: 30, noise: 10.0 }.sightings().filter(it => it.pier == :west)
+  } else {
+    Night { ..south, declinations: (60 * angle.degree, 80 * angle.degree) }.sightings()
+  }
+
+  right = in_one_file(apart.first_items(few), south.sightings())
+  var made = copy right
+  error = each(400, 1200, 3600)
+  made[0].mount.hour_angle = angle.wrap(made[0].mount.hour_angle + west * error)
+  made[0].mount.declination += north * error
+  outcome = rounds.settle(made)
+  if is_first_line_flagged(outcome) { return }
+  for observation in made_up.observations(right) {
+    expect observation.residual(outcome.fit.terms).total < 240
+  }
 }
