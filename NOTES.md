@@ -10,11 +10,12 @@
   terms, and the tool doesn't warn of it. README.md has the limit, and the exact steps.
 - **How far is "far beyond the rest"?** More than 7 times the median residual, and more than 5
   arcseconds.
-- **Should a sighting that the others can't check be left out?** It's kept, so rule 6 can fail when
-  only one or two sightings are on one side of the pier: the terms bend to suit a wrong one, and its
-  residual isn't far beyond the rest. With one alone among 15, a star that was 6 arcminutes off
-  stayed in on about 1 made-up night in 6, and one that was a degree off on 1 in 70. Judging each
-  sighting against a fit without it would catch more, but would throw out good ones there too.
+- **Should a sighting that the others can't check be left out?** It's kept, and the report warns of
+  it. That's one that's alone on its side of the pier, or at its declination on a mount that doesn't
+  flip. The terms bend to suit it, so if it's wrong, its residual needn't be far beyond the rest: a
+  lone star that was 6 arcminutes off stayed in on about 1 made-up night in 8. Leaving it out would
+  cost a good sighting on most nights, and the one that tells most about the mount. Two sightings of
+  the same wrong star vouch for each other, and may get no warning.
 - **Is the horizon judged before or after refraction?** Before. A star that only refraction lifts
   into view is rejected, since the correction is least sure there.
 
@@ -24,7 +25,7 @@
 3. A sighting that was thrown out never comes back, so there are no more rounds than sightings.
 4. I never get a model from fewer than 12 different sightings.
 5. The terms are the least-squares fit of just the sightings that are shown as kept, after refraction.
-6. A wrong star doesn't spoil my model, and doesn't take my good sightings with it.
+6. A wrong star doesn't spoil my model without a warning, and doesn't take my good sightings with it.
 7. The model file holds the terms that were printed. It never replaces my sightings, and a refused
    fit leaves my old model as it was.
 
@@ -35,6 +36,8 @@
 - The median of an even number of residuals is the larger of the two in the middle.
 - Each round judges outliers against a fit that gives far-off sightings less weight, so that wrong
   stars can't hide one another. The printed terms and residuals come from the plain fit.
+- A kept sighting is warned of if the terms would take up more than three quarters of an error in it.
+  The exit code is still 0.
 - The mount needn't have been synced: IH and ID may be of any size, and are given within half a turn.
   Of the sets of terms that point the mount alike, it's the one with CH, NP and ME within 90 degrees.
 - A row repeats an earlier one if it has the same site, pier side, and hour angles and declinations of

@@ -17,8 +17,38 @@ Refusal is Shown {
   }
 }
 
-// Each uncertainty is one standard deviation.
-pub data Fit { terms: Terms, uncertainties: Terms }
+pub data Fit {
+  terms: Terms,
+  uncertainties: Terms,              // One standard deviation each.
+  covariances: [Terms; term_count],  // What they would be with noise of one arcsecond.
+}
+
+// Returns the share of an error in a fitted observation that goes into the terms, and so doesn't
+// show in its residual. It's from 0 to 1, and is for an error in the worst direction.
+pub fn Fit.leverage(self, observation: Observation) -> F64 {
+  miss = observation.miss(Dual.variables(@terms))
+  (east, north) = (@covariance(miss.y.d, miss.y.d), @covariance(miss.z.d, miss.z.d))
+
+  // The larger eigenvalue of the model's covariance matrix there.
+  (east + north) / 2.0 + ((east - north) / 2.0).hypot(@covariance(miss.y.d, miss.z.d))
+}
+
+// Of two quantities that have these slopes with respect to the terms.
+fn Fit.covariance(self, a: Terms, b: Terms) -> F64 {
+  var sum = 0.0
+  for row in 0..term_count {
+    for column in 0..term_count { sum += a[row] * @covariances[row][column] * b[column] }
+  }
+
+  sum
+}
+
+// Beyond this, a wrong star can bend the terms until its residual looks like the others'.
+const max_leverage = 0.75
+
+pub fn Fit.can_check(self, observation: Observation) -> Bool {
+  @leverage(observation) <= max_leverage
+}
 
 // A fit has converged once no term moves by this many arcseconds in a step.
 const tolerance = 0.001
@@ -36,9 +66,9 @@ pub fn least_squares(observations: [Observation], start: Terms) -> Fit {
       // Each observation measures two angles, and each term uses one of those up.
       degrees_of_freedom = 2 * observations.size - term_count
       variance = sum_of_squares(observations, terms) / F64(degrees_of_freedom)
-      var uncertainties = step.variances
-      for edit entry in uncertainties { entry = (entry * variance).sqrt() }
-      return Fit { terms, uncertainties }
+      var uncertainties = [0.0; term_count]
+      for at, edit entry in uncertainties { entry = (step.covariances[at][at] * variance).sqrt() }
+      return Fit { terms, uncertainties, covariances: step.covariances }
     }
   }
 

@@ -72,6 +72,26 @@ test "the uncertainties match how far the terms scatter over many nights" {
   expect squared_errors.all(sum => (sum / F64(nights)).is_near(1.125, 0.25))
 }
 
+test "a sighting's leverage is the most that the model follows an error in it" (
+  seed: u64,
+  flips: Bool,
+) {
+  made = Night { seed, flips, count: 12 }.sightings()
+  (fitted, first) = (fit_all(made), made_up.observations(made)[0])
+  var most = 0.0
+  for degrees in 0..180 by 15 {
+    direction = F64(degrees).to_radians()
+    var wrong = copy made
+    edit mount = wrong[0].mount
+    west = angle.nearest(200.0 * direction.cos() / angle.radians(mount.declination).cos())
+    mount.hour_angle = angle.wrap(mount.hour_angle + west)
+    mount.declination += angle.nearest(200.0 * direction.sin())
+    most = max(most, (first.miss(fit_all(wrong).terms) - first.miss(fitted.terms)).length())
+  }
+
+  expect fitted.leverage(first).is_near(most / 200.0, 0.03)
+}
+
 test "sightings of one place, or along one declination, are refused" {
   made = Night { flips: false }.sightings()
   expect fit_all(List.filled(20, made[0])) fails :undetermined

@@ -71,6 +71,21 @@ test "rows that are pasted in again don't count toward the twelve" with scenario
   })
 }
 
+test "a sighting that's alone on its side of the pier is warned of" with scenarios {
+  all = Night { count: 60, noise: 10.0 }.sightings()
+  made = all.filter(it => it.pier == :east)[..14] + all.filter(it => it.pier == :west)[..1]
+  with_tool(() => {
+    ran = run_command("-", input: made_up.csv(made))
+    expect ran.exit_code == 0
+      and ran.stdout.lines()[2..6] == [
+        "",
+        "Warning: the other sightings can't check line 16.",
+        "A wrong star there could spoil the model. Take more nearby, on that side of the pier.",
+        "",
+      ]
+  })
+}
+
 test "input that can't be read exits with 2" with scenarios {
   with_tool(() => {
     expect run_command("missing") == failure(2, `"missing": no such file or folder`)

@@ -15,8 +15,8 @@ pub fn NormalEquations.add(edit self, coefficients: [F64; n], value: F64, weight
   }
 }
 
-// `variances` are those that the unknowns would have if each value's were 1.
-pub data Solution<n> { unknowns: [F64; n], variances: [F64; n] }
+// `covariances` are those that the unknowns would have if each value's variance were 1.
+pub data Solution<n> { unknowns: [F64; n], covariances: [[F64; n]; n] }
 
 // Below this share of the largest diagonal entry, an unknown would magnify the noise a thousand
 // times more than the best one does, so it counts as undetermined.
@@ -25,9 +25,8 @@ const smallest_pivot = 1e-6
 // Returns none if the equations can't tell the unknowns apart.
 pub fn NormalEquations.solve(self) -> Solution<n>? {
   inverse = try invert(@matrix)
-  var solution = Solution { unknowns: [0.0; n], variances: [0.0; n] }
+  var solution = Solution { unknowns: [0.0; n], covariances: inverse }
   for row in 0..n {
-    solution.variances[row] = inverse[row][row]
     for column in 0..n {
       solution.unknowns[row] += inverse[row][column] * @right_side[column]
     }

@@ -6,7 +6,7 @@ import ./model { Term, Terms }
 import ./rounds { Entry, Outcome, TooFew, Verdict }
 
 pub fn text(outcome: Outcome) -> Text {
-  [summary(outcome), term_table(outcome), residual_table(outcome)].join("\n")
+  [summary(outcome) + warnings(outcome), term_table(outcome), residual_table(outcome)].join("\n")
 }
 
 pub fn with_model_file(outcome: Outcome) -> Text {
@@ -38,6 +38,18 @@ fn summary(outcome: Outcome) -> Text {
   counts = "Kept {kept.size} of {outcome.entries.size} sightings"
   "{counts}, in {outcome.rounds.with_noun("round", "rounds")}. Angles are in arcseconds.\n"
     + "RMS miss: {before} without the model, and {after} with it.\n"
+}
+
+fn warnings(outcome: Outcome) -> Text {
+  var lines = ""
+  for entry in outcome.entries {
+    if entry.is_kept() and entry.observation() is some(seen) and not outcome.fit.can_check(seen) {
+      lines.add("Warning: the other sightings can't check line {entry.sighting.line}.\n")
+    }
+  }
+
+  if lines.is_empty() { return "" }
+  "\n{lines}A wrong star there could spoil the model. Take more nearby, on that side of the pier.\n"
 }
 
 fn rms_miss(observations: [model.Observation], terms: Terms) -> F64 {

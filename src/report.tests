@@ -70,3 +70,8 @@ test "a wrong star is thrown out or warned of, or else does little harm" (
     expect observation.residual(outcome.fit.terms).total < 240
   }
 }
+
+test "a long night from all over the sky has no warning" {
+  made = Night { seed: u64(each(0..20)), count: 60, flips: each(true, false) }.sightings()
+  expect warnings(rounds.settle(made)) == ""
+}

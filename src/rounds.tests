@@ -88,7 +88,7 @@ test "three wrong stars among fifteen don't hide one another" {
   expect settle(made).outlier_lines() == [2, 3, 4]
 }
 
-// With fewer on its side, the terms can bend to suit a wrong star. NOTES.md has the question.
+// With fewer on its side, the terms can bend to suit a wrong star. The report then warns of it.
 test "a wrong star is found if it's one of just three on its side of the pier" {
   all = Night { seed: u64(each(0..40)), count: 60, noise: 10.0 }.sightings()
   var made = all.filter(it => it.pier == :west)[..3] + all.filter(it => it.pier == :east)[..12]
