@@ -96,6 +96,28 @@ test "a wrong star is found if it's one of just three on its side of the pier" {
   expect settle(made).outlier_lines() == [made[0].line]
 }
 
+// Returns 17 sightings from a mount that doesn't flip. Only the first is in the north, and its
+// hour angle is off by `error`.
+fn lone_northern_star(seed: u64, error: Int) -> List<Sighting> {
+  south = Night {
+    seed,
+    count: 16,
+    noise: 10.0,
+    flips: false,
+    declinations: (-20 * angle.degree, 35 * angle.degree),
+  }
+
+  north = Night { ..south, count: 1, declinations: (60 * angle.degree, 80 * angle.degree) }
+  var made = north.sightings() + south.sightings()
+  made[0].line = 99
+  made[0].mount.hour_angle = angle.wrap(made[0].mount.hour_angle + error)
+  made
+}
+
+test "a lone wrong star doesn't get the good ones thrown out" {
+  expect settle(lone_northern_star(3711, angle.degree)).outlier_lines() == [99]
+}
+
 test "fewer than one in a hundred good nights of twelve sightings are refused" {
   var refused = 0
   for seed in 0..1000 {
