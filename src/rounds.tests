@@ -118,6 +118,11 @@ test "a lone wrong star doesn't get the good ones thrown out" {
   expect settle(lone_northern_star(3711, angle.degree)).outlier_lines() == [99]
 }
 
+test "a lone star that's degrees off is thrown out, on every night" {
+  made = lone_northern_star(u64(each(0..100)), each(2, -5) * angle.degree)
+  expect not settle(made).entries[0].is_kept()
+}
+
 test "fewer than one in a hundred good nights of twelve sightings are refused" {
   var refused = 0
   for seed in 0..1000 {
