@@ -13,7 +13,7 @@
 - **Should a sighting that the others can't check be left out?** It's kept, and the report warns of
   it. That's one that's alone on its side of the pier, or at its declination on a mount that doesn't
   flip. The terms bend to suit it, so if it's wrong, its residual needn't be far beyond the rest: a
-  lone star that was 6 arcminutes off stayed in on about 1 made-up night in 8. Leaving it out would
+  lone star that was 6 arcminutes off stayed in on about 1 made-up night in 16. Leaving it out would
   cost a good sighting on most nights, and the one that tells most about the mount. Two sightings of
   the same wrong star vouch for each other, and may get no warning.
 - **Is the horizon judged before or after refraction?** Before. A star that only refraction lifts
@@ -35,7 +35,8 @@
 - Refraction is Saemundsson's formula. Sidereal time is the mean one, with UTC taken for UT1.
 - The median of an even number of residuals is the larger of the two in the middle.
 - Each round judges outliers against a fit that gives far-off sightings less weight, so that wrong
-  stars can't hide one another. The printed terms and residuals come from the plain fit.
+  stars can't hide one another. That fit goes without a sighting that the others can't check, if it's
+  more than 7 medians from where they put it, allowing for how unsure they are there. The printed terms and residuals come from the plain fit.
 - A kept sighting is warned of if the terms would take up more than three quarters of an error in it.
   The exit code is still 0.
 - The mount needn't have been synced: IH and ID may be of any size, and are given within half a turn.

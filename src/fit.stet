@@ -17,37 +17,39 @@ Refusal is Shown {
   }
 }
 
-pub data Fit {
-  terms: Terms,
-  uncertainties: Terms,              // One standard deviation each.
-  covariances: [Terms; term_count],  // What they would be with noise of one arcsecond.
-}
+// Of the terms, if the noise were one arcsecond.
+pub type Covariances = [Terms; term_count]
 
-// Returns the share of an error in a fitted observation that goes into the terms, and so doesn't
-// show in its residual. It's from 0 to 1, and is for an error in the worst direction.
-pub fn Fit.leverage(self, observation: Observation) -> F64 {
-  miss = observation.miss(Dual.variables(@terms))
-  (east, north) = (@covariance(miss.y.d, miss.y.d), @covariance(miss.z.d, miss.z.d))
-
-  // The larger eigenvalue of the model's covariance matrix there.
-  (east + north) / 2.0 + ((east - north) / 2.0).hypot(@covariance(miss.y.d, miss.z.d))
-}
-
-// Of two quantities that have these slopes with respect to the terms.
-fn Fit.covariance(self, a: Terms, b: Terms) -> F64 {
-  var sum = 0.0
-  for row in 0..term_count {
-    for column in 0..term_count { sum += a[row] * @covariances[row][column] * b[column] }
-  }
-
-  sum
-}
+// Each uncertainty is one standard deviation.
+pub data Fit { terms: Terms, uncertainties: Terms, covariances: Covariances }
 
 // Beyond this, a wrong star can bend the terms until its residual looks like the others'.
 const max_leverage = 0.75
 
 pub fn Fit.can_check(self, observation: Observation) -> Bool {
-  @leverage(observation) <= max_leverage
+  leverage(observation, @terms, @covariances) <= max_leverage
+}
+
+// Returns the share of an error in a fitted observation that goes into the terms, and so doesn't
+// show in its residual. It's from 0 to 1, and is for an error in the worst direction.
+fn leverage(observation: Observation, terms: Terms, covariances: Covariances) -> F64 {
+  miss = observation.miss(Dual.variables(terms))
+  east = covariance(miss.y.d, miss.y.d, covariances)
+  north = covariance(miss.z.d, miss.z.d, covariances)
+  both = covariance(miss.y.d, miss.z.d, covariances)
+
+  // The larger eigenvalue of the model's covariance matrix there.
+  (east + north) / 2.0 + ((east - north) / 2.0).hypot(both)
+}
+
+// Of two quantities that have these slopes with respect to the terms.
+fn covariance(a: Terms, b: Terms, covariances: Covariances) -> F64 {
+  var sum = 0.0
+  for row in 0..term_count {
+    for column in 0..term_count { sum += a[row] * covariances[row][column] * b[column] }
+  }
+
+  sum
 }
 
 // A fit has converged once no term moves by this many arcseconds in a step.
@@ -83,14 +85,34 @@ pub fn least_squares(observations: [Observation], start: Terms) -> Fit {
 pub fn robust_terms(observations: [Observation]) -> Terms {
   proved require observations.size >= min_sightings
 
-  robust_search(observations, first_guess(observations))
+  found = robust_search(observations, first_guess(observations))
+
+  // The search can settle on a wrong star that stands alone, at the others' expense. So fit without
+  // each such sighting, and go without the one that's furthest from where the others would put it.
+  covariances = step_from(found, observations, _ => 1.0).covariances
+  var best = found, furthest = medians_to_go_without
+  for at, observation in observations {
+    share = leverage(observation, found, covariances)
+    if share <= max_leverage { continue }
+    others = observations[..at] + observations[at + 1..]
+    without = robust_search(others, found) catch _ { continue }
+
+    // The less the others can check it, the further they'd miss it even if it were good.
+    medians =
+      observation.miss(without).length() * (1.0 - share).sqrt() / typical_miss(others, without)
+    if medians > furthest { (best, furthest) = (without, medians) }
+  }
+
+  best
 }
+
+// Noise alone hardly ever puts a sighting this many median misses away.
+const medians_to_go_without = 7.0
 
 fn robust_search(observations: [Observation], start: Terms) -> Terms {
   var terms = start
   for _ in 0..max_steps {
-    // Readings are in whole arcseconds, so a smaller scale would only weigh their rounding.
-    scale = 2.0 * max(median_miss(observations, terms), 1.0)
+    scale = 2.0 * typical_miss(observations, terms)
     step = step_from(terms, observations, miss => 1.0 / (1.0 + (miss / scale).powi(2)))
     terms = moved(terms, step)
     if is_negligible(step) { break }
@@ -129,6 +151,11 @@ fn first_guess(observations: [Observation]) -> Terms {
 fn spread(observations: [Observation], count: Int) -> List<Observation> {
   size = min(count, observations.size)
   List.filled_by(size, at => observations[at * observations.size / size])
+}
+
+// Readings are in whole arcseconds, so a smaller miss would only measure their rounding.
+fn typical_miss(observations: [Observation], terms: Terms) -> F64 {
+  max(median_miss(observations, terms), 1.0)
 }
 
 fn median_miss(observations: [Observation], terms: Terms) -> F64 {
