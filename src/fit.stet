@@ -109,9 +109,9 @@ pub fn robust_terms(observations: [Observation]) -> Terms {
 // Noise alone hardly ever puts a sighting this many median misses away.
 const medians_to_go_without = 7.0
 
-fn robust_search(observations: [Observation], start: Terms) -> Terms {
+fn robust_search(observations: [Observation], start: Terms, steps: Int = max_steps) -> Terms {
   var terms = start
-  for _ in 0..max_steps {
+  for _ in 0..steps {
     scale = 2.0 * typical_miss(observations, terms)
     step = step_from(terms, observations, miss => 1.0 / (1.0 + (miss / scale).powi(2)))
     terms = moved(terms, step)
@@ -123,6 +123,9 @@ fn robust_search(observations: [Observation], start: Terms) -> Terms {
 
 // Guesses are tried on this many sightings at most, so that a long night doesn't take longer.
 const sample_size = 50
+
+// A search from a good guess is close by then, and one from a bad guess may never settle.
+const trial_steps = 15
 
 // This many sightings are synced on, since some may be of the wrong star.
 const sync_count = 8
@@ -142,7 +145,7 @@ fn first_guess(observations: [Observation]) -> Terms {
 
   // If the sample can't tell the terms apart, all the sightings still might.
   sample = spread(observations, sample_size)
-  guesses = starts.map(start => robust_search(sample, start) catch _ { start })
+  guesses = starts.map(start => robust_search(sample, start, trial_steps) catch _ { start })
   misses = guesses.map(guess => median_miss(observations, guess))
   guesses[misses.find_min_by(miss => miss) else panic("there's always a guess")]
 }
