@@ -1,5 +1,6 @@
 import ./made_up { Night }
 import ./sightings { Sighting }
+import ./sky { Air }
 
 test "a term is rounded to a tenth, and is never a negative zero" {
   terms: Terms = [-0.04, 12.36, -12.34, 0.0, 0.0, 0.0]
@@ -74,4 +75,23 @@ test "a wrong star is thrown out or warned of, or else does little harm" (
 test "a long night from all over the sky has no warning" {
   made = Night { seed: u64(each(0..20)), count: 60, flips: each(true, false) }.sightings()
   expect warnings(rounds.settle(made)) == ""
+}
+
+// Returns the two figures in the report's second line: without the model, and with it.
+fn rms_figures(made: [Sighting]) -> List<F64> {
+  text(rounds.settle(made)).lines()[1].words().filter_map(word => word.to_float())
+}
+
+test "a mount that's a quarter turn out along the equator misses by a quarter turn" {
+  var made = Night {
+    air: Air { pressure: 0.0 },
+    terms: model.perfect_mount,
+    declinations: (-3600, 3600),
+  }.sightings()
+
+  for edit sighting in made {
+    sighting.mount.hour_angle = angle.wrap(sighting.mount.hour_angle + angle.quarter_turn)
+  }
+
+  expect rms_figures(made)[0].is_near(324_000.0, 100.0)
 }
