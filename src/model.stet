@@ -107,6 +107,11 @@ fn Observation.sync_to(self, hour_axis: F64, declination_axis: F64) -> Terms {
   terms
 }
 
+// Returns the angle from the star to where the model points, in arcseconds.
+pub fn Observation.separation(self, terms: Terms) -> F64 {
+  angle.arcseconds(space.angle_between(@pointing(terms), vec3(1.0, 0.0, 0.0)))
+}
+
 // How far from the star the model points, on the sky and in whole arcseconds.
 pub data Residual { east: angle.Difference, north: angle.Difference, total: angle.Difference }
 
@@ -115,6 +120,6 @@ pub fn Observation.residual(self, terms: Terms) -> Residual {
   Residual {
     east: angle.from_radians(sky.longitude_of(pointing)),
     north: angle.from_radians(sky.latitude_of(pointing)),
-    total: angle.from_radians(space.angle_between(pointing, vec3(1.0, 0.0, 0.0))),
+    total: angle.nearest(@separation(terms)),
   }
 }

@@ -53,7 +53,8 @@ fn warnings(outcome: Outcome) -> Text {
 }
 
 fn rms_miss(observations: [model.Observation], terms: Terms) -> F64 {
-  (fit.sum_of_squares(observations, terms) / F64(observations.size)).sqrt()
+  squares = observations.sum(observation => observation.separation(terms).powi(2))
+  (squares / F64(observations.size)).sqrt()
 }
 
 fn term_table(outcome: Outcome) -> Text {
