@@ -16,6 +16,10 @@
   lone star that was 6 arcminutes off stayed in on about 1 made-up night in 16. Leaving it out would
   cost a good sighting on most nights, and the one that tells most about the mount. Two sightings of
   the same wrong star vouch for each other, and may get no warning.
+- **Should a poor fit be refused?** The spec only refuses too few sightings, so it isn't: the exit code
+  is 0 and `--out` replaces the old model, however large the RMS or the uncertainties. Without its
+  `pier` column, the example leaves an RMS of 144 arcseconds and not 9. Stars at one declination can
+  give terms that are ten degrees out, with uncertainties of one. A refusal would need a limit.
 - **Is the horizon judged before or after refraction?** Before. A star that only refraction lifts
   into view is rejected, since the correction is least sure there.
 
@@ -44,8 +48,8 @@
 - A row repeats an earlier one if it has the same site, pier side, and hour angles and declinations of
   the star and the mount. Its name and air don't matter. The same star at another time is a new sighting.
 - The residual of an outlier or a repeat is printed too. A sighting below the horizon has none.
-- A fit is also refused if the sightings can't tell the terms apart, as when they share one
-  declination, or if the terms don't converge.
+- A fit is also refused if the sightings can't tell the terms apart, as usually happens if they share
+  one declination, or if the terms don't converge.
 - One cell that can't be read, or a column with an unknown name, refuses the whole file.
 - Each sighting uses its own site and air. All are taken to be of one setup of the mount.
 - `--out` takes a file for sightings if its first 64 KB name all the required columns. It also
