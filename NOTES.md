@@ -40,7 +40,8 @@
 - The median of an even number of residuals is the larger of the two in the middle.
 - Each round judges outliers against a fit that gives far-off sightings less weight, so that wrong
   stars can't hide one another. That fit goes without a sighting that the others can't check, if it's
-  more than 7 medians from where they put it, allowing for how unsure they are there. The printed terms and residuals come from the plain fit.
+  more than 7 medians from where they put it, allowing for how unsure they are there. The printed
+  terms and residuals come from the plain fit.
 - A kept sighting is warned of if the terms would take up more than three quarters of an error in it.
   The exit code is still 0.
 - The mount needn't have been synced: IH and ID may be of any size, and are given within half a turn.
