@@ -1,5 +1,4 @@
 // The six-term model: where a mount really points, given what it reads.
-import arrays
 import vectors { Vec3, vec3 }
 import extra/dual { Elementary }
 import extra/space { Quat }
@@ -38,7 +37,7 @@ pub fn upright(terms: Terms) -> Terms {
     (me, ih, ma) = (half_turn - me, ih + half_turn, ma + half_turn)
   }
 
-  arrays.map([ih, id, ch, np, ma, me], term => wrapped(term))
+  [wrapped(ih), wrapped(id), wrapped(ch), wrapped(np), wrapped(ma), wrapped(me)]
 }
 
 fn is_turned_over(tilt: F64) -> Bool { wrapped(tilt).abs() > F64(angle.quarter_turn) }

@@ -111,7 +111,8 @@ test "upright terms point the mount in the same way" (
   mount: LocalPosition,
   pier: PierSide,
 ) {
-  terms = arrays.map(sizes, size => F64(size))
+  var terms = perfect_mount
+  for at, size in sizes { terms[at] = F64(size) }
   observation = observe(LocalPosition { hour_angle: 0, declination: 0 }, mount, pier)
   expect (observation.pointing(upright(terms)) - observation.pointing(terms)).length() < 1e-12
 }
