@@ -1,28 +1,5 @@
 # Notes
 
-## Open questions about the spec
-- **Which epoch is a catalogue position in?** The spec corrects it for refraction alone, so it's taken
-  to be the star's position of date (JNow). A J2000 position isn't precessed.
-- **Which mount software loads the file?** The spec names none, so the file is plain `NAME=value`
-  lines, with the usual six names for an equatorial mount.
-- **Does that software apply the terms exactly, or to first order?** The fit is exact. Software that
-  adds first-order corrections does worse than the printed residuals near the pole and with large
-  terms, and the tool doesn't warn of it. README.md has the limit, and the exact steps.
-- **How far is "far beyond the rest"?** More than 7 times the median residual, and more than 5
-  arcseconds.
-- **Should a sighting that the others can't check be left out?** It's kept, and the report warns of
-  it. That's one that's alone on its side of the pier, or at its declination on a mount that doesn't
-  flip. The terms bend to suit it, so if it's wrong, its residual needn't be far beyond the rest: a
-  lone star that was 6 arcminutes off stayed in on about 1 made-up night in 16. Leaving it out would
-  cost a good sighting on most nights, and the one that tells most about the mount. Two sightings of
-  the same wrong star vouch for each other, and may get no warning.
-- **Should a poor fit be refused?** The spec only refuses too few sightings, so it isn't: the exit code
-  is 0 and `--out` replaces the old model, however large the RMS or the uncertainties. Without its
-  `pier` column, the example leaves an RMS of 144 arcseconds and not 9. Stars at one declination can
-  give terms that are ten degrees out, with uncertainties of one. A refusal would need a limit.
-- **Is the horizon judged before or after refraction?** Before. A star that only refraction lifts
-  into view is rejected, since the correction is least sure there.
-
 ## Rules that must always hold
 1. Two angles are never more than half a turn apart: 359.9 and 0.1 degrees are 0.2 degrees apart.
 2. A sighting below the horizon never takes part in a fit.
@@ -32,18 +9,31 @@
 6. A wrong star doesn't spoil my model without a warning, and doesn't take my good sightings with it.
 7. The model file holds the terms that were printed. It never replaces my sightings, and a refused
    fit leaves my old model as it was.
+8. Unless I allow it, a poor fit is never printed or saved, and my old model stays.
+9. A fit that isn't poor is never refused as poor, and `--allow-poor` changes nothing about it.
 
 ## Other rules
 - Every angle that's read is rounded to a whole arcsecond. A difference of exactly half a turn is
   positive.
+- A catalogue position is the star's position of date (JNow). A J2000 position isn't precessed.
 - Refraction is Saemundsson's formula. Sidereal time is the mean one, with UTC taken for UT1.
-- The median of an even number of residuals is the larger of the two in the middle.
+- The horizon is judged before refraction, so a star that only refraction lifts into view is rejected.
+- The model file is `NAME=value` lines, and its terms mean the exact rotations. The tool doesn't warn
+  when first-order corrections would do worse than the printed residuals.
+- An outlier's residual is over 7 medians and over 5 arcseconds, though now and then that loses a good
+  sighting. The median of an even number of residuals is the larger of the two in the middle.
 - Each round judges outliers against a fit that gives far-off sightings less weight, so that wrong
   stars can't hide one another. That fit goes without a sighting that the others can't check, if it's
   more than 7 medians from where they put it, allowing for how unsure they are there. The printed
   terms and residuals come from the plain fit.
-- A kept sighting is warned of if the terms would take up more than three quarters of an error in it.
-  The exit code is still 0.
+- A sighting that the others can't check is kept and warned of. That's one where the terms would take
+  up more than three quarters of an error in it. The exit code is still 0.
+- A fit is poor if its RMS miss with the model is over 120.0, or any term's uncertainty is over 600.0.
+  Both are judged as the report prints them, so 120.0 isn't poor. Only the final fit is judged.
+- A poor fit is refused like any other. The message gives each figure that's over, with its limit and
+  what to do about it, and names `--allow-poor`.
+- With `--allow-poor`, a poor fit is printed and saved, with `Warning: this fit is poor.` straight
+  under the RMS line. The model file has no such mark. The option lifts no other refusal.
 - The mount needn't have been synced: IH and ID may be of any size, and are given within half a turn.
   Of the sets of terms that point the mount alike, it's the one with CH, NP and ME within 90 degrees.
 - A row repeats an earlier one if it has the same site, pier side, and hour angles and declinations of
