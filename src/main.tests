@@ -5,6 +5,7 @@ import server/scenarios {
 import ./angle
 import ./made_up { Night, TermSize }
 import ./model { Terms }
+import ./nights
 import ./sky { Air }
 
 // The example was made up outside this program, for a mount whose terms are 310, -240, 95, -60, 180
@@ -83,6 +84,20 @@ test "a sighting that's alone on its side of the pier is warned of" with scenari
         "A wrong star there could spoil the model. Take more nearby, on that side of the pier.",
         "",
       ]
+  })
+}
+
+test "a wrong star that's sighted twice is warned of, on both lines" with scenarios {
+  with_tool(() => {
+    expect run_command("-", input: nights.wrong_twice)
+      == CommandResult { stdout: "{nights.wrong_twice_printed}\n" }
+  })
+}
+
+test "a star that's sighted twice isn't warned of if the others can check it" with scenarios {
+  with_tool(() => {
+    expect run_command("-", input: nights.checked_twice)
+      == CommandResult { stdout: "{nights.checked_twice_printed}\n" }
   })
 }
 
