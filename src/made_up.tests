@@ -49,15 +49,40 @@ pub fn Night.sightings(self) -> List<Sighting> {
 
     if star.hour_angle.abs() > @reach or site.altitude(star) < 10 * angle.degree { continue }
     side: PierSide = if @flips and star.hour_angle < 0 { :west } else { :east }
-    seen = site.refracted(star, @air)
-    declination = sky.latitude_of(seen) + rng.normal() * @noise * angle.radians(1)
-    hour_angle =
-      -sky.longitude_of(seen) + rng.normal() * @noise * angle.radians(1) / declination.cos()
-    (mount, pier) = reading(hour_angle, declination, side, @terms) else continue
+    (mount, pier) = @centre(star, side, edit rng) else continue
     made.push(Sighting { line: made.size + 2, name: "", site, air: @air, star, mount, pier })
   }
 
   made
+}
+
+// Returns up to `count` sightings of the star in `first`, `gap` seconds apart and on its side of the
+// pier. They stop if it sets. They're still of one star in a `csv` that starts with them.
+pub fn Night.follow(self, first: Sighting, count: Int, gap: Int = usual_gap) -> List<Sighting> {
+  var rng = random.new(@seed), made = List<Sighting>()
+  for at in 0..count {
+    turn = greenwich_sidereal_time(start + gap * at) - greenwich_sidereal_time(start)
+    star = LocalPosition { ..first.star, hour_angle: angle.wrap(first.star.hour_angle + turn) }
+    if first.site.altitude(star) < 0 { break }
+    (mount, pier) = @centre(star, first.pier, edit rng) else break
+    made.push(Sighting { ..first, line: first.line + at, star, mount, pier })
+  }
+
+  made
+}
+
+// Returns what the mount reads with a star centred, as well as the night's noise allows.
+fn Night.centre(
+  self,
+  star: LocalPosition,
+  side: PierSide,
+  edit rng: random.Rng,
+) -> (LocalPosition, PierSide)? {
+  seen = Site { latitude: @latitude, longitude: @longitude }.refracted(star, @air)
+  declination = sky.latitude_of(seen) + rng.normal() * @noise * angle.radians(1)
+  hour_angle =
+    -sky.longitude_of(seen) + rng.normal() * @noise * angle.radians(1) / declination.cos()
+  reading(hour_angle, declination, side, @terms)
 }
 
 // Returns what the mount reads when it points at a place. This undoes each term in turn by
@@ -106,12 +131,16 @@ pub fn observations(made: [Sighting]) -> List<Observation> {
   })
 }
 
-// Writes sightings as the astronomer would, taken four minutes apart.
-pub fn csv(made: [Sighting]) -> Text {
+// When a night's first sighting is taken, in Unix time, and the seconds from one to the next.
+const start = 1_799_269_200
+const usual_gap = 240
+
+// Writes sightings as the astronomer would, taken `gap` seconds apart.
+pub fn csv(made: [Sighting], gap: Int = usual_gap) -> Text {
   var text =
     "time,latitude,longitude,pressure,temperature,star_ra,star_dec,mount_ra,mount_dec,pier\n"
   for at, sighting in made {
-    seconds = 1_799_269_200 + 240 * at
+    seconds = start + gap * at
     (site, air) = (sighting.site, sighting.air)
     sidereal_time = greenwich_sidereal_time(seconds) + site.longitude
     text.add("{time.format(Moment.from_seconds(seconds))},{in_sixtieths(site.latitude)},")

@@ -17,8 +17,8 @@ fn in_one_file(first: [Sighting], second: [Sighting]) -> List<Sighting> {
   made
 }
 
-fn is_first_line_flagged(outcome: Outcome) -> Bool {
-  not outcome.entries[0].is_kept() or text(outcome).contains("can't check line 2.")
+fn is_flagged(outcome: Outcome, at: Int) -> Bool {
+  not outcome.entries[at].is_kept() or text(outcome).contains("can't check line {at + 2}.")
 }
 
 test "a wrong star doesn't go unnoticed if it's the only one in the north" {
@@ -33,20 +33,15 @@ test "a wrong star doesn't go unnoticed if it's the only one in the north" {
   north = Night { ..south, count: 1, declinations: (70 * angle.degree, 80 * angle.degree) }
   var made = in_one_file(north.sightings(), south.sightings())
   made[0].mount.hour_angle = angle.wrap(made[0].mount.hour_angle + 3600)
-  expect is_first_line_flagged(rounds.settle(made))
+  expect is_flagged(rounds.settle(made), 0)
 }
 
 type Step = Int where -1 <= it <= 1
 type Few = Int where 1 <= it <= 3
 
-// The wrong star is one of a few that stand apart: in the north, or across the pier from the rest.
-test "a wrong star is thrown out or warned of, or else does little harm" (
-  seed: u64,
-  few: Few,
-  is_across_pier: Bool,
-  west: Step,
-  north: Step,
-) {
+// Returns a night in the south, and stars that stand apart from it: in the north, or across the
+// pier.
+fn stars_apart(seed: u64, is_across_pier: Bool) -> (Night, List<Sighting>) {
   south = Night {
     seed,
     count: 16,
@@ -61,16 +56,60 @@ test "a wrong star is thrown out or warned of, or else does little harm" (
     Night { ..south, declinations: (60 * angle.degree, 80 * angle.degree) }.sightings()
   }
 
-  right = in_one_file(apart.first_items(few), south.sightings())
-  var made = copy right
-  error = each(400, 1200, 3600)
-  made[0].mount.hour_angle = angle.wrap(made[0].mount.hour_angle + west * error)
-  made[0].mount.declination += north * error
-  outcome = rounds.settle(made)
-  if is_first_line_flagged(outcome) { return }
+  (south, apart)
+}
+
+fn mistake(edit sighting: Sighting, west: Int, north: Int) {
+  sighting.mount.hour_angle = angle.wrap(sighting.mount.hour_angle + west)
+  sighting.mount.declination += north
+}
+
+fn expect_little_harm(outcome: Outcome, right: [Sighting]) {
   for observation in made_up.observations(right) {
     expect observation.residual(outcome.fit.terms).total < 240
   }
+}
+
+// The wrong star is one of a few that stand apart.
+test "a wrong star is thrown out or warned of, or else does little harm" (
+  seed: u64,
+  few: Few,
+  is_across_pier: Bool,
+  west: Step,
+  north: Step,
+) {
+  (south, apart) = stars_apart(seed, is_across_pier)
+  right = in_one_file(apart.first_items(few), south.sightings())
+  var made = copy right
+  error = each(400, 1200, 3600)
+  mistake(edit made[0], west * error, north * error)
+  outcome = rounds.settle(made)
+  if is_flagged(outcome, 0) { return }
+  expect_little_harm(outcome, right)
+}
+
+type Times = Int where 1 <= it <= 12
+type Gap = Int where 10 <= it <= 900
+
+// The wrong star is one of a few that stand apart, as above, and is centred again and again.
+test "a wrong star is thrown out or warned of however often it's centred, or does little harm" (
+  seed: u64,
+  few: Few,
+  is_across_pier: Bool,
+  times: Times,
+  gap: Gap,
+  west: Step,
+  north: Step,
+) {
+  (south, apart) = stars_apart(seed, is_across_pier)
+  followed = south.follow(apart[0], times, gap)
+  right = in_one_file(followed, apart.first_items(few)[1..] + south.sightings())
+  var made = copy right
+  error = each(400, 1200, 3600)
+  for at in 0..followed.size { mistake(edit made[at], west * error, north * error) }
+  outcome = rounds.settle(sightings.parse(made_up.csv(made, gap)))
+  if every at in 0..followed.size { is_flagged(outcome, at) } { return }
+  expect_little_harm(outcome, right)
 }
 
 test "a long night from all over the sky has no warning" {
