@@ -1,5 +1,12 @@
 # Notes
 
+## Open questions about the spec
+- **Should a star that's centred several times count once when outliers are judged?** Each of its
+  sightings counts, since the owner asked that no verdict change. So a wrong one can outvote good
+  sightings, which falls short of rule 6. Alone on its side of the pier and 6 arcminutes off, it got a
+  good one thrown out on 6 of 300 made-up nights if it was centred twice, and on 76 if five times. It
+  was warned of on all of them. Centred more often, it can get the night refused.
+
 ## Rules that must always hold
 1. Two angles are never more than half a turn apart: 359.9 and 0.1 degrees are 0.2 degrees apart.
 2. A sighting below the horizon never takes part in a fit.
@@ -7,6 +14,7 @@
 4. I never get a model from fewer than 12 different sightings.
 5. The terms are the least-squares fit of just the sightings that are shown as kept, after refraction.
 6. A wrong star doesn't spoil my model without a warning, and doesn't take my good sightings with it.
+   A star that the other stars can't check is warned of, however many times I centre it.
 7. The model file holds the terms that were printed. It never replaces my sightings, and a refused
    fit leaves my old model as it was.
 8. Unless I allow it, a poor fit is never printed or saved, and my old model stays.
@@ -28,6 +36,9 @@
   terms and residuals come from the plain fit.
 - A sighting that the others can't check is kept and warned of. That's one where the terms would take
   up more than three quarters of an error in it. The exit code is still 0.
+- Kept sightings with the same `star_ra`, `star_dec` and pier side, once rounded, are of one star,
+  whatever their names. A right ascension of 360 is 0. If the terms would take up more than three
+  quarters of an error that they all share, each gets that warning too. No line is warned of twice.
 - A fit is poor if its RMS miss with the model is over 120.0, or any term's uncertainty is over 600.0.
   Both are judged as the report prints them, so 120.0 isn't poor. Only the final fit is judged.
 - A poor fit is refused like any other. The message gives each figure that's over, with its limit and

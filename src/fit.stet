@@ -26,20 +26,25 @@ pub data Fit { terms: Terms, uncertainties: Terms, covariances: Covariances }
 // Beyond this, a wrong star can bend the terms until its residual looks like the others'.
 const max_leverage = 0.75
 
-pub fn Fit.can_check(self, observation: Observation) -> Bool {
-  leverage(observation, @terms, @covariances) <= max_leverage
+// Whether the rest of the fitted observations would show up an error that all of these share.
+pub fn Fit.can_check(self, observations: [Observation]) -> Bool {
+  leverage(observations, @terms, @covariances) <= max_leverage
 }
 
-// Returns the share of an error in a fitted observation that goes into the terms, and so doesn't
-// show in its residual. It's from 0 to 1, and is for an error in the worst direction.
-fn leverage(observation: Observation, terms: Terms, covariances: Covariances) -> F64 {
-  miss = observation.miss(Dual.variables(terms))
-  east = covariance(miss.y.d, miss.y.d, covariances)
-  north = covariance(miss.z.d, miss.z.d, covariances)
-  both = covariance(miss.y.d, miss.z.d, covariances)
+// If these fitted observations all have the same error, returns the share of it that goes into the
+// terms, and so doesn't show in their mean residual. It's from 0 to 1, for the worst direction.
+fn leverage(observations: [Observation], terms: Terms, covariances: Covariances) -> F64 {
+  require not observations.is_empty()
 
-  // The larger eigenvalue of the model's covariance matrix there.
-  (east + north) / 2.0 + ((east - north) / 2.0).hypot(both)
+  variables = Dual.variables(terms)
+  var sum = observations[0].miss(variables)
+  for observation in observations[1..] { sum += observation.miss(variables) }
+  east = covariance(sum.y.d, sum.y.d, covariances)
+  north = covariance(sum.z.d, sum.z.d, covariances)
+  both = covariance(sum.y.d, sum.z.d, covariances)
+
+  // The larger eigenvalue of that covariance matrix is how far the sum moves.
+  ((east + north) / 2.0 + ((east - north) / 2.0).hypot(both)) / F64(observations.size)
 }
 
 // Of two quantities that have these slopes with respect to the terms.
@@ -92,7 +97,7 @@ pub fn robust_terms(observations: [Observation]) -> Terms {
   covariances = step_from(found, observations, _ => 1.0).covariances
   var best = found, furthest = medians_to_go_without
   for at, observation in observations {
-    share = leverage(observation, found, covariances)
+    share = leverage([observation], found, covariances)
     if share <= max_leverage { continue }
     others = observations[..at] + observations[at + 1..]
     without = robust_search(others, found) catch _ { continue }

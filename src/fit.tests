@@ -89,7 +89,7 @@ test "a sighting's leverage is the most that the model follows an error in it" (
     most = max(most, (first.miss(fit_all(wrong).terms) - first.miss(fitted.terms)).length())
   }
 
-  expect leverage(first, fitted.terms, fitted.covariances).is_near(most / 200.0, 0.03)
+  expect leverage([first], fitted.terms, fitted.covariances).is_near(most / 200.0, 0.03)
 }
 
 test "sightings of one place, or along one declination, are refused" {

@@ -50,14 +50,24 @@ pub fn Night.sightings(self) -> List<Sighting> {
     if star.hour_angle.abs() > @reach or site.altitude(star) < 10 * angle.degree { continue }
     side: PierSide = if @flips and star.hour_angle < 0 { :west } else { :east }
     (mount, pier) = @centre(star, side, edit rng) else continue
-    made.push(Sighting { line: made.size + 2, name: "", site, air: @air, star, mount, pier })
+    right_ascension = -star.hour_angle  // As if the sidereal time were zero.
+    made.push(Sighting {
+      line: made.size + 2,
+      name: "",
+      site,
+      air: @air,
+      right_ascension,
+      star,
+      mount,
+      pier,
+    })
   }
 
   made
 }
 
-// Returns up to `count` sightings of the star in `first`, `gap` seconds apart and on its side of the
-// pier. They stop if it sets. They're still of one star in a `csv` that starts with them.
+// Returns up to `count` sightings of the star in `first`, `gap` seconds apart and on its side of
+// the pier. They stop if it sets. They're still of one star in a `csv` that starts with them.
 pub fn Night.follow(self, first: Sighting, count: Int, gap: Int = usual_gap) -> List<Sighting> {
   var rng = random.new(@seed), made = List<Sighting>()
   for at in 0..count {

@@ -11,7 +11,17 @@ fn observe(
   pressure: sky.Hectopascals = 0.0,
 ) -> Observation {
   site = Site { latitude: angle.quarter_turn, longitude: 0 }
-  sighting = Sighting { line: 2, name: "", site, air: Air { pressure }, star, mount, pier }
+  sighting = Sighting {
+    line: 2,
+    name: "",
+    site,
+    air: Air { pressure },
+    right_ascension: 0,
+    star,
+    mount,
+    pier,
+  }
+
   if sighting.is_below_horizon() { panic("the test's star is up") }
   Observation(sighting)
 }
@@ -76,6 +86,7 @@ fn is_axis_toward(hour_angle: angle.Difference, term: Term, latitude: angle.Lati
     name: "",
     site,
     air: Air { pressure: 0.0 },
+    right_ascension: 0,
     star,
     mount,
     pier: :east,

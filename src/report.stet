@@ -42,14 +42,29 @@ fn summary(outcome: Outcome) -> Text {
 
 fn warnings(outcome: Outcome) -> Text {
   var lines = ""
-  for entry in outcome.entries {
-    if entry.is_kept() and entry.observation() is some(seen) and not outcome.fit.can_check(seen) {
-      lines.add("Warning: the other sightings can't check line {entry.sighting.line}.\n")
-    }
+  for line in unchecked_lines(outcome) {
+    lines.add("Warning: the other sightings can't check line {line}.\n")
   }
 
   if lines.is_empty() { return "" }
   "\n{lines}A wrong star there could spoil the model. Take more nearby, on that side of the pier.\n"
+}
+
+// A sighting may be wrong by itself. But if it's of the wrong star, that star's other sightings are
+// likely to be too, so they can't vouch for it.
+fn unchecked_lines(outcome: Outcome) -> List<Int> {
+  kept = outcome.entries.filter(entry => entry.is_kept())
+  var unchecked_stars = kept.group_by(entry => entry.sighting.target())
+  unchecked_stars.retain((_, entries) => entries.size > 1 and not can_check(outcome.fit, entries))
+  kept
+    .filter(
+      entry => unchecked_stars.has(entry.sighting.target()) or not can_check(outcome.fit, [entry])
+    )
+    .map(entry => entry.sighting.line)
+}
+
+fn can_check(fitted: fit.Fit, entries: [Entry]) -> Bool {
+  fitted.can_check(rounds.kept_observations(entries))
 }
 
 fn rms_miss(observations: [model.Observation], terms: Terms) -> F64 {

@@ -13,14 +13,26 @@ pub data Sighting {
   name: Text,
   site: Site,
   air: Air,
-  star: LocalPosition,   // The catalogue's position, before refraction.
-  mount: LocalPosition,  // Where the mount thought it pointed.
+  right_ascension: Angle,  // The star's, which unlike its hour angle stays the same all night.
+  star: LocalPosition,     // The catalogue's position, before refraction.
+  mount: LocalPosition,    // Where the mount thought it pointed.
   pier: PierSide,
 }
 
 pub fn Sighting.altitude(self) -> Int { @site.altitude(@star) }
 
 pub fn Sighting.is_below_horizon(self) -> Bool { @altitude() < 0 }
+
+// Sightings that have the same target are of one star, whatever their names and times.
+pub data Target { right_ascension: angle.Difference, declination: Latitude, pier: PierSide }
+
+pub fn Sighting.target(self) -> Target {
+  Target {
+    right_ascension: angle.wrap(@right_ascension),
+    declination: @star.declination,
+    pier: @pier,
+  }
+}
 
 pub data InvalidInput { message: Text }
 
@@ -80,12 +92,15 @@ fn read_sighting(row: csv.Reader) -> Sighting {
   }
 
   sidereal_time = site.sidereal_time(moment)
+  air = read_air(row)
+  star = read_position(row, :star_ra, :star_dec)
   Sighting {
     line: row.line,
     name: cell_text(row, :star),
     site,
-    air: read_air(row),
-    star: read_position(row, :star_ra, :star_dec).local(sidereal_time),
+    air,
+    right_ascension: star.right_ascension,
+    star: star.local(sidereal_time),
     mount: read_position(row, :mount_ra, :mount_dec).local(sidereal_time),
     pier: read_cell(row, :pier, parse_pier_side),
   }

@@ -15,6 +15,7 @@ test "a row with just the required columns" {
     name: "",
     site: Site { latitude: 185_400, longitude: 0 },
     air: Air { pressure: 1010.0, temperature: 10.0 },
+    right_ascension: 1_295_640,
     star: LocalPosition { hour_angle: 463_816, declination: 72_000 },
     mount: LocalPosition { hour_angle: 463_096, declination: 73_800 },
     pier: :east,
