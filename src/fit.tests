@@ -72,24 +72,53 @@ test "the uncertainties match how far the terms scatter over many nights" {
   expect squared_errors.all(sum => (sum / F64(nights)).is_near(1.125, 0.25))
 }
 
+// Finds a leverage the slow way, by moving the first `count` sightings together and fitting again.
+fn most_followed(made: [Sighting], count: Int) -> F64 {
+  (fitted, first) = (fit_all(made), made_up.observations(made[..count]))
+  var most = 0.0
+  for degrees in 0..180 by 15 {
+    direction = F64(degrees).to_radians()
+    var wrong = copy made
+    for at in 0..count {
+      edit mount = wrong[at].mount
+      west = angle.nearest(200.0 * direction.cos() / angle.radians(mount.declination).cos())
+      mount.hour_angle = angle.wrap(mount.hour_angle + west)
+      mount.declination += angle.nearest(200.0 * direction.sin())
+    }
+
+    bent = fit_all(wrong).terms
+    shifts = first.map(observation => observation.miss(bent) - observation.miss(fitted.terms))
+    most = max(most, shifts.sum(it => it.y).hypot(shifts.sum(it => it.z)) / F64(count))
+  }
+
+  most / 200.0
+}
+
 test "a sighting's leverage is the most that the model follows an error in it" (
   seed: u64,
   flips: Bool,
 ) {
   made = Night { seed, flips, count: 12 }.sightings()
   (fitted, first) = (fit_all(made), made_up.observations(made)[0])
-  var most = 0.0
-  for degrees in 0..180 by 15 {
-    direction = F64(degrees).to_radians()
-    var wrong = copy made
-    edit mount = wrong[0].mount
-    west = angle.nearest(200.0 * direction.cos() / angle.radians(mount.declination).cos())
-    mount.hour_angle = angle.wrap(mount.hour_angle + west)
-    mount.declination += angle.nearest(200.0 * direction.sin())
-    most = max(most, (first.miss(fit_all(wrong).terms) - first.miss(fitted.terms)).length())
-  }
+  expect leverage([first], fitted.terms, fitted.covariances).is_near(most_followed(made, 1), 0.03)
+}
 
-  expect leverage([first], fitted.terms, fitted.covariances).is_near(most / 200.0, 0.03)
+type Times = Int where 2 <= it <= 8
+type Gap = Int where 10 <= it <= 3600
+
+test "a star's leverage is the most that the model follows an error in all its sightings" (
+  seed: u64,
+  flips: Bool,
+  times: Times,
+  gap: Gap,
+) {
+  night = Night { seed, flips, count: 13 }
+  all = night.sightings()
+  followed = night.follow(all[0], times, gap)
+  made = followed + all[1..]
+  fitted = fit_all(made)
+  expect leverage(made_up.observations(followed), fitted.terms, fitted.covariances)
+    .is_near(most_followed(made, followed.size), 0.03)
 }
 
 test "sightings of one place, or along one declination, are refused" {

@@ -4,6 +4,7 @@ import ./angle
 import ./fit
 import ./model { Term, Terms }
 import ./rounds { Entry, Outcome, TooFew, Verdict }
+import ./sightings
 
 pub fn text(outcome: Outcome) -> Text {
   [summary(outcome) + warnings(outcome), term_table(outcome), residual_table(outcome)].join("\n")
@@ -53,14 +54,54 @@ fn warnings(outcome: Outcome) -> Text {
 // A sighting may be wrong by itself. But if it's of the wrong star, that star's other sightings are
 // likely to be too, so they can't vouch for it.
 fn unchecked_lines(outcome: Outcome) -> List<Int> {
-  kept = outcome.entries.filter(entry => entry.is_kept())
-  var unchecked_stars = kept.group_by(entry => entry.sighting.target())
-  unchecked_stars.retain((_, entries) => entries.size > 1 and not can_check(outcome.fit, entries))
-  kept
-    .filter(
-      entry => unchecked_stars.has(entry.sighting.target()) or not can_check(outcome.fit, [entry])
+  // Those are the only ones, and each is there once, in order.
+  claim {
+    all = outcome.entries.filter(entry => entry.is_kept())
+    unchecked = all.filter(
+      entry => is_of_unchecked_star(outcome.fit, all, entry) or not can_check(outcome.fit, [entry])
     )
+    result == unchecked.map(entry => entry.sighting.line)
+  }
+
+  kept = outcome.entries.filter(entry => entry.is_kept())
+  stars = unchecked_stars(outcome.fit, kept)
+  kept
+    .filter(entry => stars.has(entry.sighting.target()) or not can_check(outcome.fit, [entry]))
     .map(entry => entry.sighting.line)
+}
+
+spec fn is_of_unchecked_star(fitted: fit.Fit, kept: [Entry], entry: Entry) -> Bool {
+  star = kept.filter(other => other.sighting.target() == entry.sighting.target())
+  star.size > 1 and not can_check(fitted, star)
+}
+
+fn unchecked_stars(fitted: fit.Fit, kept: [Entry]) -> Set<sightings.Target> {
+  claim every entry in kept {
+    result.has(entry.sighting.target()) == is_of_unchecked_star(fitted, kept, entry)
+  }
+
+  var stars = Set<sightings.Target>()
+  groups = kept.group_by(entry => entry.sighting.target())
+  prove every entry in kept {
+    groups.has(entry.sighting.target())
+      and identical(
+        groups[entry.sighting.target()],
+        kept.filter(other => other.sighting.target() == entry.sighting.target()),
+      )
+  }
+
+  for target, entries in groups {
+    invariant every seen in stars { not _rest.has(seen) }
+    invariant every seen, group in groups {
+      if not _rest.has(seen) {
+        stars.has(seen) == (group.size > 1 and not can_check(fitted, group))
+      }
+    }
+
+    if entries.size > 1 and not can_check(fitted, entries) { stars.add(target) }
+  }
+
+  stars
 }
 
 fn can_check(fitted: fit.Fit, entries: [Entry]) -> Bool {

@@ -1,5 +1,6 @@
 import extra/space
 import ./made_up { Night }
+import ./nights
 import ./sightings { Sighting }
 import ./sky { Air }
 
@@ -151,6 +152,42 @@ test "a wrong star that gets most of the good ones thrown out gives no model" {
   expect rounds.settle(outvoted_night(4, 7, 10, 0, -1200)) fails TooFew { .. }
   expect rounds.settle(outvoted_night(4, 9, 10, 3600, -3600)) fails fit.Refusal.undetermined
   expect rounds.settle(outvoted_night(13, 10, 20, 0, -3600)) fails fit.Refusal.no_convergence
+}
+
+// Returns the lines that are warned of, with these rows after the header and before the rest.
+fn unchecked_with(first: [Str], rest: [Str]) -> List<Int> {
+  header = nights.wrong_twice.lines()[0]
+  unchecked_lines(rounds.settle(sightings.parse("{header}\n{first.join("\n")}\n{rest.join("\n")}")))
+}
+
+test "sightings are of one star if their positions round alike, whatever their names" {
+  rows = nights.wrong_twice.lines()
+  renamed = rows[14].replace("Twice", "Other")
+  alike = renamed.replace("92.10221,26.40033", each("06:08:24.53,+26:24:01", "92.1022,26.4003"))
+  expect unchecked_with([rows[13]], rows[1..13] + [alike[..]]) == [2, 15]
+
+  apart = rows[14].replace("92.10221,26.40033", each("92.1025,26.40033", "92.10221,26.4006"))
+  expect unchecked_with([rows[13]], rows[1..13] + [apart[..]]) == []
+}
+
+test "a repeat or an outlier isn't warned of with its star's kept sightings" {
+  rows = nights.wrong_twice.lines()
+  wild = rows[14].replace("26.46677", "36.46677")
+  expect unchecked_with([rows[13], wild[..], rows[14], rows[13]], rows[1..13]) == [2, 4]
+}
+
+test "a star's sightings from the other side of the pier are judged apart" {
+  night = Night { count: 16, flips: false }
+  east = night.sightings()
+  west = night.follow(Sighting { ..east[0], pier: :west }, 3)[1..]
+  expect unchecked_lines(rounds.settle(in_one_file(west, east))) == [2, 3]
+}
+
+test "a right ascension of 360 degrees is that of 0" {
+  (south, apart) = stars_apart(1, true)
+  var made = in_one_file(south.follow(apart[0], 2), south.sightings())
+  (made[0].right_ascension, made[1].right_ascension) = (0, angle.turn)
+  expect unchecked_lines(rounds.settle(made)) == [2, 3]
 }
 
 test "a long night from all over the sky has no warning" {
