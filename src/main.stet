@@ -13,6 +13,7 @@ import ./sightings
 data Options {
   sightings: cli.FileOrDash,  // the CSV file, or - for standard input
   out: cli.File?,             // save the model for the mount here, instead of printing it
+  allow_poor: Bool,           // print or save the fit even if it's poor
 }
 
 Options is cli.Cli { sightings as "SIGHTINGS", out as "-o --out" }
@@ -134,6 +135,10 @@ fn run(options: Options) {
   (source, destination) = (options.sightings.path(), options.out?.path())
   if destination is some(path) { check_destination(source, path) }
   outcome = fit_model(read_sightings(source))
+  if not options.allow_poor and report.is_poor(outcome) {
+    fail Failure { exit: :refused, message: report.poor(outcome) }
+  }
+
   if destination is some(path) {
     // This comes first, since a reader such as `head` may end the program while it prints.
     save(path, report.model_file(outcome.fit.terms))

@@ -56,7 +56,7 @@ test "one star sighted many times is refused" with scenarios {
   }
 
   with_tool(() => {
-    expect run_command("-", input: text)
+    expect run_command(each("-", "- --allow-poor"), input: text)
       == failure(1, "the sightings can't tell the terms apart: spread them over more of the sky")
   })
 }
@@ -96,7 +96,7 @@ test "a wrong star that's sighted twice is warned of, on both lines" with scenar
 
 test "a star that's sighted twice isn't warned of if the others can check it" with scenarios {
   with_tool(() => {
-    expect run_command("-", input: nights.checked_twice)
+    expect run_command(each("-", "- --allow-poor"), input: nights.checked_twice)
       == CommandResult { stdout: "{nights.checked_twice_printed}\n" }
   })
 }
@@ -143,13 +143,69 @@ test "a refused fit leaves the old model" with scenarios {
   })
 }
 
+fn example_without_pier() -> Text { example.lines().map(line => line.cut_last(',').0).join("\n") }
+
+test "a fit with a large RMS is refused, and no file is written" with scenarios {
+  options = each("", "--out old.model", "--out new.model")
+  with_tool(() => {
+    expect run_command("- {options}", input: example_without_pier()) == failure(
+      1,
+      "the fit is poor. Angles are in arcseconds.\n"
+        + "  The RMS miss with the model is 144.4, and the limit is 120.0.\n"
+        + "  To mend that, check the pier sides, the units and the sign of the longitude.\n"
+        + "To print or save it anyway, add --allow-poor.",
+    )
+    expect read_file("old.model") == "old" and read_file("new.model") is none
+  })
+}
+
+test "a fit with large uncertainties is refused, with each term that has one" with scenarios {
+  with_tool(() => {
+    expect run_command("-", input: nights.narrow_band) == failure(
+      1,
+      "the fit is poor. Angles are in arcseconds.\n"
+        + "  The uncertainty of IH is 1540.7, and the limit is 600.0.\n"
+        + "  The uncertainty of CH is 1548.4, and the limit is 600.0.\n"
+        + "  To mend that, spread the stars over more of the sky.\n"
+        + "To print or save it anyway, add --allow-poor.",
+    )
+  })
+}
+
+test "an RMS that's printed as 120.0 isn't poor" with scenarios {
+  with_tool(() => {
+    expect run_command(each("-", "- --allow-poor"), input: nights.at_the_limit)
+      == CommandResult { stdout: "{nights.at_the_limit_printed}\n" }
+  })
+}
+
+test "--allow-poor prints or saves a poor fit, with a warning in the report" with scenarios {
+  printed = "{nights.no_pier_printed}\n"
+  with_tool(() => {
+    expect run_command("- --allow-poor", input: example_without_pier())
+      == CommandResult { stdout: printed }
+
+    ran = run_command("--allow-poor - --out old.model", input: example_without_pier())
+    expect ran.exit_code == 0 and "{ran.stdout}\n{read_file("old.model") else ""}" == printed
+  })
+}
+
+test "--allow-poor lifts no other refusal" with scenarios {
+  with_tool(() => {
+    expect run_command("- --allow-poor", input: first_lines(8))
+      == failure(1, "a fit needs 12 sightings, and only 7 can be used")
+    expect run_command("night.csv --allow-poor --out night.csv")
+      == failure(2, "--out would replace the sightings")
+  })
+}
+
 // No mount fits readings that each belong to the next star. On these nights the search never stops.
 test "terms that don't converge are refused, and leave the old model" with scenarios {
   made = Night { seed: each(25, 36, 82), count: 12 }.sightings()
   var mixed_up = copy made
   for at in 0..12 { mixed_up[at].mount = made[(at + 1) % 12].mount }
   with_tool(() => {
-    expect run_command("- --out old.model", input: made_up.csv(mixed_up))
+    expect run_command("- --out old.model {each("", "--allow-poor")}", input: made_up.csv(mixed_up))
       == failure(1, "the terms don't settle: check the sightings' units and pier sides")
     expect read_file("old.model") == "old"
   })

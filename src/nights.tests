@@ -115,3 +115,124 @@ pub const checked_twice_printed: Str = """
   MA=178.3
   ME=-424.2
   """
+
+// The example without its pier column, and with --allow-poor.
+pub const no_pier_printed: Str = """
+  Kept 18 of 20 sightings, in 2 rounds. Angles are in arcseconds.
+  RMS miss: 411.5 without the model, and 144.4 with it.
+  Warning: this fit is poor.
+
+  Term   Value  Uncertainty  Meaning
+  IH     276.3        184.4  index error in hour angle
+  ID      13.4         33.3  index error in declination
+  CH     -25.4        196.7  collimation error
+  NP       8.9        137.7  axes not perpendicular
+  MA     -71.5         33.6  polar axis east of the north pole
+  ME    -409.0         40.3  polar axis below the north pole
+
+  Line  Star        Altitude   East  North  Total  Verdict
+     2  Capella        75.1°   -179   -126    219  kept
+     3  Betelgeuse     39.7°    -59    -97    113  kept
+     4  Rigel          28.3°    -13   -130    131  kept
+     5  Aldebaran      54.5°    -86   -169    190  kept
+     6  Sirius         13.8°      9    -59     60  kept
+     7  Procyon        27.1°    -43    -29     52  kept
+     8  Pollux         44.8°    -87    -20     90  kept
+     9  Castor         49.8°  -1342  -1106   1739  outlier in round 1
+    10  Mirfak         80.4°    -86    205    223  kept
+    11  Hamal          51.1°     45    117    126  kept
+    12  Alpheratz      37.0°     51     23     56  kept
+    13  Schedar        56.0°    -18     41     44  kept
+    14  Dubhe          41.2°     26     25     37  kept
+    15  Polaris        52.0°   -138    140    196  kept
+    16  Markab         14.3°    129     -2    129  kept
+    17  Menkar         37.4°    133    143    195  kept
+    18  Alderamin      35.1°    167     35    171  kept
+    19  Kochab         37.5°    201   -105    227  kept
+    20  Regulus        18.1°    -31     29     42  kept
+    21  Antares       -63.9°      -      -      -  below the horizon
+
+  # Pointing model, in arcseconds. True position = mount reading + corrections.
+  IH=276.3
+  ID=13.4
+  CH=-25.4
+  NP=8.9
+  MA=-71.5
+  ME=-409.0
+  """
+
+// These stars are from a narrow band of declination.
+pub const narrow_band: Str = """
+  star,time,latitude,longitude,star_ra,star_dec,mount_ra,mount_dec,pier
+  S0,2027-01-06T20:00:00Z,45,0,354.56290,9.35596,354.67029,9.47708,east
+  S1,2027-01-06T20:03:00Z,45,0,27.89502,6.67256,27.99872,6.84795,east
+  S2,2027-01-06T20:06:00Z,45,0,17.95386,8.23414,18.06325,8.39265,east
+  S3,2027-01-06T20:09:00Z,45,0,0.04813,2.65681,0.16824,2.78516,east
+  S4,2027-01-06T20:12:00Z,45,0,42.62086,10.07586,42.72472,10.27262,east
+  S5,2027-01-06T20:15:00Z,45,0,21.12984,9.34101,21.23239,9.49864,east
+  S6,2027-01-06T20:18:00Z,45,0,45.56825,6.17208,45.67169,6.36802,east
+  S7,2027-01-06T20:21:00Z,45,0,6.75143,4.00583,6.86822,4.13447,east
+  S8,2027-01-06T20:24:00Z,45,0,355.19830,10.73249,355.29958,10.84379,east
+  S9,2027-01-06T20:27:00Z,45,0,46.25779,1.97267,46.36828,2.16321,east
+  S10,2027-01-06T20:30:00Z,45,0,18.91461,11.10970,19.00800,11.25459,east
+  S11,2027-01-06T20:33:00Z,45,0,28.47811,3.88421,28.59252,4.04758,east
+  S12,2027-01-06T20:36:00Z,45,0,26.97999,2.00862,27.09647,2.17193,east
+  S13,2027-01-06T20:39:00Z,45,0,38.75541,6.09709,38.86241,6.27969,east
+  S14,2027-01-06T20:42:00Z,45,0,24.43083,4.04906,24.54316,4.20588,east
+  """
+
+// The model leaves an RMS that's printed as 120.0.
+pub const at_the_limit: Str = """
+  star,time,latitude,longitude,star_ra,star_dec,mount_ra,mount_dec,pier
+  S0,2027-01-06T20:03:04Z,45,35.85,314.25048,60.62271,314.33434,60.61108,east
+  S1,2027-01-06T20:04:21Z,45,35.85,168.31955,36.88108,168.44283,36.86615,west
+  S2,2027-01-06T20:07:53Z,45,35.85,126.24770,-0.55409,126.32410,-0.46765,west
+  S3,2027-01-06T20:11:05Z,45,35.85,59.66585,49.95940,59.65537,50.12638,east
+  S4,2027-01-06T20:12:57Z,45,35.85,32.41995,39.58150,32.41241,39.71860,east
+  S5,2027-01-06T20:15:30Z,45,35.85,89.85030,34.14676,89.86275,34.19730,west
+  S6,2027-01-06T20:17:55Z,45,35.85,93.82716,23.34391,93.85122,23.37889,west
+  S7,2027-01-06T20:19:02Z,45,35.85,151.15899,44.06446,151.37779,44.09899,west
+  S8,2027-01-06T20:20:14Z,45,35.85,310.92834,67.42011,311.02362,67.44100,east
+  S9,2027-01-06T20:22:26Z,45,35.85,84.18523,16.62252,84.32218,16.79555,east
+  S10,2027-01-06T20:26:05Z,45,35.85,150.04464,3.37927,150.06082,3.47513,west
+  S11,2027-01-06T20:27:59Z,45,35.85,161.43140,10.25470,161.49504,10.29727,west
+  S12,2027-01-06T20:31:09Z,45,35.85,43.76361,-3.97168,43.92336,-3.85849,east
+  S13,2027-01-06T20:33:16Z,45,35.85,123.07853,33.11184,123.12532,33.16316,west
+  """
+
+pub const at_the_limit_printed: Str = """
+  Kept 14 of 14 sightings, in 1 round. Angles are in arcseconds.
+  RMS miss: 432.2 without the model, and 120.0 with it.
+
+  Term   Value  Uncertainty  Meaning
+  IH     360.8         34.8  index error in hour angle
+  ID    -302.2         43.8  index error in declination
+  CH     141.0         48.5  collimation error
+  NP    -143.7         90.9  axes not perpendicular
+  MA     243.6         56.5  polar axis east of the north pole
+  ME    -414.2         36.3  polar axis below the north pole
+
+  Line  Star  Altitude  East  North  Total  Verdict
+     2  S0       23.6°    22     -6     23  kept
+     3  S1       28.1°   -24    -97    100  kept
+     4  S2       31.1°   112     59    127  kept
+     5  S3       72.4°    -3     30     30  kept
+     6  S4       51.2°   -88    115    145  kept
+     7  S5       78.7°   -77     43     88  kept
+     8  S6       67.5°   -88    -38     96  kept
+     9  S7       45.4°   215      3    215  kept
+    10  S8       27.2°    23    143    145  kept
+    11  S9       61.5°   101   -111    150  kept
+    12  S10      22.3°   -87    126    153  kept
+    13  S11      19.7°    48    -19     51  kept
+    14  S12      26.1°   -39   -108    115  kept
+    15  S13      62.2°   -83    -12     84  kept
+
+  # Pointing model, in arcseconds. True position = mount reading + corrections.
+  IH=360.8
+  ID=-302.2
+  CH=141.0
+  NP=-143.7
+  MA=243.6
+  ME=-414.2
+  """

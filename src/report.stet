@@ -35,10 +35,28 @@ pub fn model_file(terms: Terms) -> Text {
 fn summary(outcome: Outcome) -> Text {
   kept = rounds.kept_observations(outcome.entries)
   before = rms_miss(kept, model.perfect_mount).to_fixed(1)
-  after = rms_miss(kept, outcome.fit.terms).to_fixed(1)
+  after = rms_with_model(outcome).to_fixed(1)
   counts = "Kept {kept.size} of {outcome.entries.size} sightings"
   "{counts}, in {outcome.rounds.with_noun("round", "rounds")}. Angles are in arcseconds.\n"
     + "RMS miss: {before} without the model, and {after} with it.\n"
+    + if is_poor(outcome) { "Warning: this fit is poor.\n" } else { "" }
+}
+
+// In arcseconds. A fit with a figure that's over its limit is poor.
+const rms_limit = 120.0
+const uncertainty_limit = 600.0
+
+pub fn is_poor(outcome: Outcome) -> Bool {
+  is_over(rms_with_model(outcome), rms_limit) or not unsure_terms(outcome.fit).is_empty()
+}
+
+fn unsure_terms(fitted: fit.Fit) -> List<Term> {
+  Term.all.filter(term => is_over(fitted.uncertainties[Int(term)], uncertainty_limit))
+}
+
+// Goes by what the report would print, so that a figure of 120.0 is never said to be over 120.0.
+fn is_over(figure: F64, limit: F64) -> Bool {
+  not (figure.to_fixed(1).to_float() is some(printed) and printed <= limit)
 }
 
 fn warnings(outcome: Outcome) -> Text {
@@ -106,6 +124,10 @@ fn unchecked_stars(fitted: fit.Fit, kept: [Entry]) -> Set<sightings.Target> {
 
 fn can_check(fitted: fit.Fit, entries: [Entry]) -> Bool {
   fitted.can_check(rounds.kept_observations(entries))
+}
+
+fn rms_with_model(outcome: Outcome) -> F64 {
+  rms_miss(rounds.kept_observations(outcome.entries), outcome.fit.terms)
 }
 
 fn rms_miss(observations: [model.Observation], terms: Terms) -> F64 {
@@ -182,4 +204,30 @@ pub fn too_few(refusal: TooFew) -> Text {
   }
 
   message
+}
+
+// Says which figures make a fit poor, and what the astronomer can do about them.
+pub fn poor(outcome: Outcome) -> Text {
+  var message = "the fit is poor. Angles are in arcseconds."
+  rms = rms_with_model(outcome)
+  if is_over(rms, rms_limit) {
+    message.add("\n  The RMS miss with the model is {against_limit(rms, rms_limit)}.")
+    message.add("\n  To mend that, check the pier sides, the units and the sign of the longitude.")
+  }
+
+  unsure = unsure_terms(outcome.fit)
+  for term in unsure {
+    figures = against_limit(outcome.fit.uncertainties[Int(term)], uncertainty_limit)
+    message.add("\n  The uncertainty of {term.code} is {figures}.")
+  }
+
+  if not unsure.is_empty() {
+    message.add("\n  To mend that, spread the stars over more of the sky.")
+  }
+
+  "{message}\nTo print or save it anyway, add --allow-poor."
+}
+
+fn against_limit(figure: F64, limit: F64) -> Text {
+  "{figure.to_fixed(1)}, and the limit is {limit.to_fixed(1)}"
 }
