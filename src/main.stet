@@ -98,6 +98,10 @@ fn save(destination: Path, model_file: Str) {
   }
 }
 
+spec fn may_give(outcome: rounds.Outcome, options: Options) -> Bool {
+  options.allow_poor or not report.is_poor(outcome)
+}
+
 fn run(options: Options) {
   // What's saved is the model that was fitted, and it goes where the astronomer asked.
   claim before save(path, contents) {
@@ -126,6 +130,20 @@ fn run(options: Options) {
       text
         == if options.out is none { report.with_model_file(outcome) } else { report.text(outcome) }
     }
+  }
+
+  // Unless it's allowed, a poor fit is neither printed nor saved.
+  claim before print(_) {
+    any rounds.settle(_) returned outcome { may_give(outcome, options) }
+  }
+
+  claim before save(_, _) {
+    any rounds.settle(_) returned outcome { may_give(outcome, options) }
+  }
+
+  // Any other fit goes on to be printed or saved.
+  claim after rounds.settle(_) returned outcome {
+    not may_give(outcome, options) or print called or save called
   }
 
   // Success means that the report was printed, and that the model was saved if that was asked for.

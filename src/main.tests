@@ -190,6 +190,59 @@ test "--allow-poor prints or saves a poor fit, with a warning in the report" wit
   })
 }
 
+type Noise = Int where 0 <= it <= 150
+type Span = Int where 8 <= it <= 60
+
+// Rough mounts and narrow bands of the sky give nights on both sides of both limits.
+test "a fit is refused just when the report would show a figure that's over its limit" (
+  seed: u64,
+  flips: Bool,
+  noise: Noise,
+  span: Span,
+) with scenarios {
+  night = Night { seed, flips, noise: F64(noise), declinations: (0, span * angle.degree) }
+  input = made_up.csv(night.sightings())
+  with_tool(() => {
+    allowed = run_command("- --allow-poor --out new.model", input: input)
+    ran = run_command("- --out old.model", input: input)
+    if allowed.exit_code != 0 {
+      expect ran == allowed and not ran.stderr.contains("poor")
+      return
+    }
+
+    lines = allowed.stdout.lines()
+    over = figures_over_limits(lines)
+    expect (lines[2] == "Warning: this fit is poor.") == not over.is_empty()
+    if over.is_empty() {
+      expect ran == allowed and read_file("old.model") == read_file("new.model")
+    } else {
+      expect ran.exit_code == 1 and ran.stdout == "" and read_file("old.model") == "old"
+      expect ran.stderr.count("the limit") == over.size and over.all(it => ran.stderr.contains(it))
+      expect ran.stderr.contains("pier sides") == over.any(it => it.ends_with("120.0"))
+      expect ran.stderr.contains("spread the stars") == over.any(it => it.ends_with("600.0"))
+    }
+  })
+}
+
+// Reads a report as the astronomer would, and returns what a refusal has to say.
+fn figures_over_limits(lines: [Str]) -> List<Text> {
+  var over = List<Text>()
+  for line in lines {
+    (name, figure, limit) = match line.words().list() {
+      ["RMS", _, _, _, _, _, _, rms, ..] => ("the model", rms, 120.0)
+      [code, _, uncertainty, ..] if code is "IH" | "ID" | "CH" | "NP" | "MA" | "ME" =>
+        (code, uncertainty, 600.0)
+      else => continue
+    }
+
+    if (figure.to_float() else panic("it's a number")) > limit {
+      over.push("{name} is {figure}, and the limit is {limit}.0")
+    }
+  }
+
+  over
+}
+
 test "--allow-poor lifts no other refusal" with scenarios {
   with_tool(() => {
     expect run_command("- --allow-poor", input: first_lines(8))

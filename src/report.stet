@@ -47,6 +47,13 @@ const rms_limit = 120.0
 const uncertainty_limit = 600.0
 
 pub fn is_poor(outcome: Outcome) -> Bool {
+  // It's the RMS of the kept sightings, and each of the six terms counts.
+  claim {
+    rms = rms_miss(rounds.kept_observations(outcome.entries), outcome.fit.terms)
+    result
+      == (is_over(rms, 120.0) or any at in 0..6 { is_over(outcome.fit.uncertainties[at], 600.0) })
+  }
+
   is_over(rms_with_model(outcome), rms_limit) or not unsure_terms(outcome.fit).is_empty()
 }
 

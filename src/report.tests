@@ -11,6 +11,12 @@ test "a term is rounded to a tenth, and is never a negative zero" {
   expect term_value(terms, :collimation) == "-12.3"
 }
 
+test "a figure is over its limit only if it's printed as more" {
+  for (figure, limit) in [(120.0, 120.0), (120.049, 120.0), (600.0, 600.0), (600.049, 600.0)] {
+    expect not is_over(figure, limit) and is_over(figure + 0.051, limit)
+  }
+}
+
 // Joins two lists, and numbers their lines afresh.
 fn in_one_file(first: [Sighting], second: [Sighting]) -> List<Sighting> {
   var made = first + second

@@ -60,3 +60,23 @@ for options in '' '--out saved.model'; do
   grep -q '^pointing: the report is incomplete: ' error
 done
 cmp saved.model mount.model
+
+# A poor fit leaves the old model, unless it's allowed. Here every other declination is 6' off.
+awk -F, -v OFS=, 'NR > 1 { $8 += NR % 2 ? 0.1 : -0.1 } { print }' short.csv > rough.csv
+code=0
+"$PROGRAM" rough.csv --out saved.model > report 2> error || code=$?
+test "$code" = 1
+test ! -s report
+grep -q '^pointing: the fit is poor' error
+cmp saved.model mount.model
+"$PROGRAM" --allow-poor rough.csv --out rough.model > report
+test "$(sed -n 3p report)" = 'Warning: this fit is poor.'
+test "$(grep -c = rough.model)" = 7
+
+# One star that's centred 20,000 times is more than the other 40 can check.
+awk 'BEGIN {
+  for (i = 0; i < 20000; i++) {
+    printf "2027-01-06T%02d:%02d:%02dZ,90,0,0,10,45,10.1,45.05\n", i / 3600, i / 60 % 60, i % 60
+  }
+}' | cat short.csv - | "$PROGRAM" - > report
+test "$(grep -c "can't check line" report)" = 20000
