@@ -35,11 +35,11 @@ pub fn model_file(terms: Terms) -> Text {
 fn summary(outcome: Outcome) -> Text {
   kept = rounds.kept_observations(outcome.entries)
   before = rms_miss(kept, model.perfect_mount).to_fixed(1)
-  after = rms_with_model(outcome).to_fixed(1)
+  after = rms_miss(kept, outcome.fit.terms)
   counts = "Kept {kept.size} of {outcome.entries.size} sightings"
   "{counts}, in {outcome.rounds.with_noun("round", "rounds")}. Angles are in arcseconds.\n"
-    + "RMS miss: {before} without the model, and {after} with it.\n"
-    + if is_poor(outcome) { "Warning: this fit is poor.\n" } else { "" }
+    + "RMS miss: {before} without the model, and {after.to_fixed(1)} with it.\n"
+    + if is_over_a_limit(after, outcome.fit) { "Warning: this fit is poor.\n" } else { "" }
 }
 
 // In arcseconds. A fit with a figure that's over its limit is poor.
@@ -54,7 +54,11 @@ pub fn is_poor(outcome: Outcome) -> Bool {
       == (is_over(rms, 120.0) or any at in 0..6 { is_over(outcome.fit.uncertainties[at], 600.0) })
   }
 
-  is_over(rms_with_model(outcome), rms_limit) or not unsure_terms(outcome.fit).is_empty()
+  is_over_a_limit(rms_with_model(outcome), outcome.fit)
+}
+
+fn is_over_a_limit(rms: F64, fitted: fit.Fit) -> Bool {
+  is_over(rms, rms_limit) or not unsure_terms(fitted).is_empty()
 }
 
 fn unsure_terms(fitted: fit.Fit) -> List<Term> {
