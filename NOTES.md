@@ -1,11 +1,7 @@
 # Notes
 
 ## Open questions about the spec
-- **Should a star that's centred several times count once when outliers are judged?** Each of its
-  sightings counts, since the owner asked that no verdict change. So a wrong one can outvote good
-  sightings, which falls short of rule 6. Alone on its side of the pier and 6 arcminutes off, it got a
-  good one thrown out on 6 of 300 made-up nights if it was centred twice, and on 76 if five times. It
-  was warned of on all of them. Centred more often, it can get the night refused.
+None.
 
 ## Rules that must always hold
 1. Two angles are never more than half a turn apart: 359.9 and 0.1 degrees are 0.2 degrees apart.
@@ -15,10 +11,17 @@
 5. The terms are the least-squares fit of just the sightings that are shown as kept, after refraction.
 6. A wrong star doesn't spoil my model without a warning, and doesn't take my good sightings with it.
    A star that the other stars can't check is warned of, however many times I centre it.
+   One that's centred several times may cost me good sightings, so long as it's warned of or the fit
+   is refused.
 7. The model file holds the terms that were printed. It never replaces my sightings, and a refused
    fit leaves my old model as it was.
 8. Unless I allow it, a poor fit is never printed or saved, and my old model stays.
 9. A fit that isn't poor is never refused as poor, and `--allow-poor` changes nothing about it.
+10. By the model, every position I'm given points within one arcsecond of the refracted target, on
+    the side shown.
+11. I'm never given a position for a target below the horizon, and always for any other that's in
+    reach.
+12. Aiming changes no file.
 
 ## Other rules
 - Every angle that's read is rounded to a whole arcsecond. A difference of exactly half a turn is
@@ -30,6 +33,7 @@
   when first-order corrections would do worse than the printed residuals.
 - An outlier's residual is over 7 medians and over 5 arcseconds, though now and then that loses a good
   sighting. The median of an even number of residuals is the larger of the two in the middle.
+- Each sighting of a star counts when outliers are judged, however many times it's centred.
 - Each round judges outliers against a fit that gives far-off sightings less weight, so that wrong
   stars can't hide one another. That fit goes without a sighting that the others can't check, if it's
   more than 7 medians from where they put it, allowing for how unsure they are there. The printed
@@ -56,3 +60,12 @@
 - Each sighting uses its own site and air. All are taken to be of one setup of the mount.
 - `--out` takes a file for sightings if its first 64 KB name all the required columns. It also
   refuses a file that it can't read to find out.
+- A model that's read has its names in capitals. A value may have a sign or an exponent, but no comment
+  after it. A `#` line may be indented, and needn't be UTF-8. The model is checked before the targets.
+- `auto` is east for a star that's on the meridian, whether above the pole or below it.
+- A target has a reading if `mount_ra` or `mount_dec` is filled in, so a header may name just one of
+  them if it's always blank. A target that's out of reach still gets its `miss`.
+- Reach is judged before the position is rounded, to a thousandth of an arcsecond. If the tube lies
+  along the polar axis, every right ascension points at the target, and any one of them is given.
+- A target's name is printed as in the report, so a control character or a line break in it is U+FFFD.
+- A target that isn't aimed gets no message on standard error, since its row says why.

@@ -153,7 +153,7 @@ fn outvoted_night(seed: u64, times: Int, gap: Int, west: Int, north: Int) -> Lis
   in_one_file(followed, south.sightings())
 }
 
-// See the open question in NOTES.md.
+// Rule 6 in NOTES.md allows this.
 test "a wrong star that gets most of the good ones thrown out gives no model" {
   expect rounds.settle(outvoted_night(4, 7, 10, 0, -1200)) fails TooFew { .. }
   expect rounds.settle(outvoted_night(4, 9, 10, 3600, -3600)) fails fit.Refusal.undetermined
