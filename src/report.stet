@@ -95,31 +95,31 @@ fn unchecked_lines(outcome: Outcome) -> List<Int> {
   kept = outcome.entries.filter(entry => entry.is_kept())
   stars = unchecked_stars(outcome.fit, kept)
   kept
-    .filter(entry => stars.has(entry.sighting.target()) or not can_check(outcome.fit, [entry]))
+    .filter(entry => stars.has(entry.sighting.star_id()) or not can_check(outcome.fit, [entry]))
     .map(entry => entry.sighting.line)
 }
 
 spec fn is_of_unchecked_star(fitted: fit.Fit, kept: [Entry], entry: Entry) -> Bool {
-  star = kept.filter(other => other.sighting.target() == entry.sighting.target())
+  star = kept.filter(other => other.sighting.star_id() == entry.sighting.star_id())
   star.size > 1 and not can_check(fitted, star)
 }
 
-fn unchecked_stars(fitted: fit.Fit, kept: [Entry]) -> Set<sightings.Target> {
+fn unchecked_stars(fitted: fit.Fit, kept: [Entry]) -> Set<sightings.StarId> {
   claim every entry in kept {
-    result.has(entry.sighting.target()) == is_of_unchecked_star(fitted, kept, entry)
+    result.has(entry.sighting.star_id()) == is_of_unchecked_star(fitted, kept, entry)
   }
 
-  var stars = Set<sightings.Target>()
-  groups = kept.group_by(entry => entry.sighting.target())
+  var stars = Set<sightings.StarId>()
+  groups = kept.group_by(entry => entry.sighting.star_id())
   prove every entry in kept {
-    groups.has(entry.sighting.target())
+    groups.has(entry.sighting.star_id())
       and identical(
-        groups[entry.sighting.target()],
-        kept.filter(other => other.sighting.target() == entry.sighting.target()),
+        groups[entry.sighting.star_id()],
+        kept.filter(other => other.sighting.star_id() == entry.sighting.star_id()),
       )
   }
 
-  for target, entries in groups {
+  for star_id, entries in groups {
     invariant every seen in stars { not _rest.has(seen) }
     invariant every seen, group in groups {
       if not _rest.has(seen) {
@@ -127,7 +127,7 @@ fn unchecked_stars(fitted: fit.Fit, kept: [Entry]) -> Set<sightings.Target> {
       }
     }
 
-    if entries.size > 1 and not can_check(fitted, entries) { stars.add(target) }
+    if entries.size > 1 and not can_check(fitted, entries) { stars.add(star_id) }
   }
 
   stars

@@ -23,11 +23,11 @@ pub fn Sighting.altitude(self) -> Int { @site.altitude(@star) }
 
 pub fn Sighting.is_below_horizon(self) -> Bool { @altitude() < 0 }
 
-// Sightings that have the same target are of one star, whatever their names and times.
-pub data Target { right_ascension: angle.Difference, declination: Latitude, pier: PierSide }
+// Sightings that have the same id are of one star, whatever their names and times.
+pub data StarId { right_ascension: angle.Difference, declination: Latitude, pier: PierSide }
 
-pub fn Sighting.target(self) -> Target {
-  Target {
+pub fn Sighting.star_id(self) -> StarId {
+  StarId {
     right_ascension: angle.wrap(@right_ascension),
     declination: @star.declination,
     pier: @pier,
