@@ -1,0 +1,44 @@
+// Reads a model file, as `report.model_file` wrote it or as the astronomer edited it.
+import ./angle
+import ./model { Term, Terms }
+import ./sightings { InvalidInput }
+
+pub fn parse(text: Str) -> Terms {
+  var values = Map<Term, F64>()
+  for at, line in text.lines() {
+    if line.is_blank() or line.trim().starts_with("#") { continue }
+    (term, value) = parse_line(line, at + 1)
+    if values.has(term) { fail invalid_line(at + 1, "{term.code} is given twice") }
+    values[term] = value
+  }
+
+  var terms = model.perfect_mount
+  for term in Term.all {
+    terms[Int(term)] = values.get(term)
+      else fail InvalidInput { message: "the model has no {term.code}" }
+  }
+
+  terms
+}
+
+fn parse_line(line: Str, line_number: Int) -> (Term, F64) {
+  (before, some(after)) =
+    line.cut('=') else fail invalid_line(line_number, "\"{line.trim()}\" isn't NAME=value")
+
+  (name, written) = (before.trim(), after.trim())
+  term = Term.all.first_where(term => term.code == name) else {
+    known = Term.all.map(term => term.code).join(", ")
+    fail invalid_line(line_number, "\"{name}\" isn't one of {known}")
+  }
+
+  limit = angle.half_turn
+  if written.to_float() is some(value) and value.abs() <= F64(limit) { return (term, value) }
+  fail invalid_line(
+    line_number,
+    "{name} is \"{written}\", but has to be a number from -{limit} to {limit}",
+  )
+}
+
+fn invalid_line(line_number: Int, problem: Str) -> InvalidInput {
+  InvalidInput { message: "line {line_number} of the model: {problem}" }
+}

@@ -1,0 +1,41 @@
+import ./report
+
+const example: Str = embed "../examples/mount.model"
+
+fn problem(text: Str) -> Text {
+  _ = parse(text) catch e { return e.message }
+  "no problem"
+}
+
+type Tenths = Int where -6_480_000 <= it <= 6_480_000
+
+test "a saved model reads back" (tenths: [Tenths; 6]) {
+  var terms = model.perfect_mount
+  for at, count in tenths { terms[at] = F64(count) / 10.0 }
+  expect parse(report.model_file(terms)) == terms
+}
+
+test "a model may be edited by hand" {
+  text = "\u{feff}# IH=1\r\n\r\nME = -1800\r\n \t\r\n  # A note.\nMA=\t+2900.7 \n  NP=-648000\n"
+    + "CH=648000.0\nID=5.2e4\nIH=-.5"
+  expect parse(text) == [-0.5, 52_000.0, 648_000.0, -648_000.0, 2900.7, -1800.0]
+}
+
+test "a missing or repeated term is refused, by its name" {
+  code = each(Term.all).code
+  expect problem(example.replace("{code}=", "# {code}=")) == "the model has no {code}"
+  expect problem("{example}{code}=1") == "line 8 of the model: {code} is given twice"
+}
+
+test "a line that isn't a term's is refused, by its number" {
+  name = each("TF", "ch", "", "C H")
+  expect problem("{example}\n{name}=1")
+    == "line 9 of the model: \"{name}\" isn't one of IH, ID, CH, NP, MA, ME"
+  expect problem(example.replace("CH=", "CH ")) == `line 4 of the model: "CH 93.7" isn't NAME=value`
+}
+
+test "a value has to be a number within half a turn" {
+  value = each("", "648000.1", "-648000.1", "1e999", "nan", "inf", "93,7", "1=2", "93.7 # new")
+  expect problem(example.replace("93.7", value))
+    == "line 4 of the model: CH is \"{value}\", but has to be a number from -648000 to 648000"
+}
