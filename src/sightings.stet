@@ -1,4 +1,4 @@
-// Reads the astronomer's sightings from CSV.
+// Reads the astronomer's sightings, or the targets to aim at, from CSV.
 import csv
 import time
 import ./angle { Angle, Latitude }
@@ -34,6 +34,22 @@ pub fn Sighting.star_id(self) -> StarId {
   }
 }
 
+// A star to send the mount to.
+pub data Target {
+  line: Int,
+  name: Text,
+  site: Site,
+  air: Air,
+  sidereal_time: Angle,
+  star: Position,      // The catalogue's position, before refraction.
+  reading: Position?,  // What the mount read, if the astronomer has centred the star.
+  pier: PierSide,
+}
+
+pub fn Target.local_star(self) -> LocalPosition { @star.local(@sidereal_time) }
+
+pub fn Target.altitude(self) -> Int { @site.altitude(@local_star()) }
+
 pub data InvalidInput { message: Text }
 
 InvalidInput is Shown {
@@ -54,9 +70,13 @@ table Column  | is_required: Bool | expected: Str {
   temperature | false             | "degrees Celsius, from -100 to 100"
 }
 
-pub fn parse(text: Str) -> List<Sighting> {
-  read_rows(text) catch csv.ParseError(e) { fail InvalidInput { message: "{e}" } }
+pub fn parse(text: Str) -> List<Sighting> { read_rows(text, [], row => read_sighting(row)) }
+
+pub fn parse_targets(text: Str) -> List<Target> {
+  read_rows(text, reading_columns, row => read_target(row))
 }
+
+const reading_columns: [Column; 2] = [:mount_ra, :mount_dec]
 
 // Whether these bytes name every required column, even if `parse` couldn't read them as they are.
 pub fn has_header(bytes: [u8]) -> Bool {
@@ -64,17 +84,29 @@ pub fn has_header(bytes: [u8]) -> Bool {
   Column.all.all(column => not column.is_required or lowered.contains(column.name))
 }
 
-fn read_rows(text: Str) -> List<Sighting> {
-  var reader = csv.named_reader(text, ','), sightings = List<Sighting>()
-  reader.rename_columns(name => name.trim().lower_ascii())
-  check_header(reader.names)
-  while reader.next() { sightings.push(read_sighting(reader)) }
-  sightings
+// The header needn't have the `excused` columns, though sightings require them.
+fn read_rows<T: Owned>(
+  text: Str,
+  excused: [Column],
+  read_row: fn(csv.Reader) -> T fails InvalidInput,
+) -> List<T> {
+  var rows = List<T>()
+  {
+    var reader = csv.named_reader(text, ',')
+    reader.rename_columns(name => name.trim().lower_ascii())
+    check_header(reader.names, excused)
+    while reader.next() { rows.push(read_row(reader)) }
+  } catch csv.ParseError(e) {
+    fail InvalidInput { message: "{e}" }
+  }
+
+  rows
 }
 
 // An unknown column is refused, since a misspelled optional one would quietly change the model.
-fn check_header(names: [Text]) {
-  if Column.all.first_where(c => c.is_required and not names.has(c.name)) is some(missing) {
+fn check_header(names: [Text], excused: [Column]) {
+  required = Column.all.filter(column => column.is_required and not excused.has(column))
+  if required.first_where(column => not names.has(column.name)) is some(missing) {
     fail InvalidInput { message: "the header has no {missing.name} column" }
   }
 
@@ -85,13 +117,7 @@ fn check_header(names: [Text]) {
 }
 
 fn read_sighting(row: csv.Reader) -> Sighting {
-  moment = read_cell(row, :time, cell => time.parse(cell))
-  site = Site {
-    latitude: read_cell(row, :latitude, parse_latitude),
-    longitude: read_cell(row, :longitude, cell => angle.parse(cell, :degrees)),
-  }
-
-  sidereal_time = site.sidereal_time(moment)
+  (site, sidereal_time) = read_site_and_sidereal_time(row)
   air = read_air(row)
   star = read_position(row, :star_ra, :star_dec)
   Sighting {
@@ -104,6 +130,44 @@ fn read_sighting(row: csv.Reader) -> Sighting {
     mount: read_position(row, :mount_ra, :mount_dec).local(sidereal_time),
     pier: read_cell(row, :pier, parse_pier_side),
   }
+}
+
+fn read_target(row: csv.Reader) -> Target {
+  (site, sidereal_time) = read_site_and_sidereal_time(row)
+  air = read_air(row)
+  star = read_position(row, :star_ra, :star_dec)
+  has_reading = reading_columns.any(column => not cell_text(row, column).is_empty())
+  Target {
+    line: row.line,
+    name: cell_text(row, :star),
+    site,
+    air,
+    sidereal_time,
+    star,
+    reading: if has_reading { read_position(row, :mount_ra, :mount_dec) } else { none },
+    pier: read_target_side(row, star.local(sidereal_time), has_reading),
+  }
+}
+
+fn read_target_side(row: csv.Reader, star: LocalPosition, has_reading: Bool) -> PierSide {
+  cell = cell_text(row, :pier)
+  if parse_pier_side(cell) is some(side) { return side }
+  if has_reading {
+    fail invalid_cell(row, :pier, "east or west when there's a reading")
+  }
+
+  if cell.lower_ascii() != "auto" { fail invalid_cell(row, :pier, "east, west or auto") }
+  if star.hour_angle < 0 { :west } else { :east }
+}
+
+fn read_site_and_sidereal_time(row: csv.Reader) -> (Site, Angle) {
+  moment = read_cell(row, :time, cell => time.parse(cell))
+  site = Site {
+    latitude: read_cell(row, :latitude, parse_latitude),
+    longitude: read_cell(row, :longitude, cell => angle.parse(cell, :degrees)),
+  }
+
+  (site, site.sidereal_time(moment))
 }
 
 fn read_position(row: csv.Reader, right_ascension: Column, declination: Column) -> Position {
@@ -130,10 +194,12 @@ fn read_air(row: csv.Reader) -> Air {
 fn cell_text(row: csv.Reader, column: Column) -> Str { (row.get(column.name) else "").trim() }
 
 fn read_cell<T: Plain>(row: csv.Reader, column: Column, parse_cell: fn(Str) -> T?) -> T {
+  parse_cell(cell_text(row, column)) else fail invalid_cell(row, column, column.expected)
+}
+
+fn invalid_cell(row: csv.Reader, column: Column, expected: Str) -> InvalidInput {
   cell = cell_text(row, column)
-  parse_cell(cell) else fail InvalidInput {
-    message: "line {row.line}: {column.name} is \"{cell}\", but has to be {column.expected}",
-  }
+  InvalidInput { message: "line {row.line}: {column.name} is \"{cell}\", but has to be {expected}" }
 }
 
 fn parse_latitude(cell: Str) -> Latitude? { Latitude.of(try angle.parse(cell, :degrees)) }

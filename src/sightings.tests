@@ -54,3 +54,62 @@ test "a wrong cell is refused, with its line and column" {
   expect problem("{header},temperature\n{row},-273").starts_with("line 2: temperature is")
   expect problem("{header}\n{row},1").contains("line 2")
 }
+
+test "a sighting's side can't be auto" {
+  expect problem("{header},pier\n{row},auto")
+    == `line 2: pier is "auto", but has to be east or west`
+}
+
+const target_header = "time,latitude,longitude,star_ra,star_dec"
+const target_row = "1987-04-10T19:21:00Z,51.5,0,359.9,20"
+
+fn target_problem(text: Str) -> Text {
+  _ = parse_targets(text) catch e { return e.message }
+  "no problem"
+}
+
+test "a target's reading may be left out, blank or filled in" {
+  target = Target {
+    line: 2,
+    name: "",
+    site: Site { latitude: 185_400, longitude: 0 },
+    air: Air {},
+    sidereal_time: 463_456,
+    star: Position { right_ascension: 1_295_640, declination: 72_000 },
+    reading: none,
+    pier: :east,
+  }
+
+  expect parse_targets("{target_header}\n{target_row}") == [target]
+  expect parse_targets("{header}\n{target_row}, ,") == [target]
+  expect parse_targets("{target_header},mount_ra\n{target_row},") == [target]
+  expect parse_targets("{header}\n{row}")
+    == [Target { ..target, reading: Position { right_ascension: 360, declination: 73_800 } }]
+}
+
+test "auto is west just if the star's hour angle is negative" (hour_angle: angle.Difference) {
+  right_ascension = F64((463_456 - hour_angle).floor_mod(angle.turn)) / 3600.0
+  cells = target_row.replace("359.9", right_ascension.to_fixed(6))
+  targets = parse_targets("{target_header},pier\n{cells},auto\n{cells}, Auto\n{cells},")
+  side: PierSide = if hour_angle < 0 { :west } else { :east }
+  expect targets.map(target => target.pier) == [side, side, :east]
+}
+
+test "half a reading is refused, and so is a reading with auto" {
+  expect target_problem("{header}\n{target_row},0.1,").starts_with(`line 2: mount_dec is ""`)
+  expect target_problem("{header}\n{target_row},,20.5").starts_with(`line 2: mount_ra is ""`)
+  expect target_problem("{target_header},mount_ra\n{target_row},0.1")
+    .starts_with(`line 2: mount_dec is ""`)
+  expect target_problem("{header},pier\n{row},auto")
+    == `line 2: pier is "auto", but has to be east or west when there's a reading`
+}
+
+test "targets are refused for a wrong header or cell, but not for having no rows" {
+  expect parse_targets(target_header) == []
+  expect target_problem("") == "the header has no time column"
+  expect target_problem(header.replace(",star_dec", "")) == "the header has no star_dec column"
+  expect target_problem("{target_header},peir").starts_with(`the column "peir" isn't one of`)
+  expect target_problem("{target_header},pier\n{target_row},north")
+    == `line 2: pier is "north", but has to be east, west or auto`
+  expect target_problem("{target_header}\n{target_row},1").contains("line 2")
+}
