@@ -1,10 +1,10 @@
-// The six-term model: where a mount really points, given what it reads.
+// The six-term model: where a mount really points, given what it reads, and the other way around.
 import vectors { Vec3, vec3 }
 import extra/dual { Elementary }
 import extra/space { Quat }
 import ./angle
-import ./sightings { Sighting }
-import ./sky
+import ./sightings { PierSide, Sighting }
+import ./sky { LocalPosition }
 
 pub const term_count = 6
 
@@ -121,4 +121,52 @@ pub fn Observation.residual(self, terms: Terms) -> Residual {
     north: angle.from_radians(sky.latitude_of(pointing)),
     total: angle.nearest(@separation(terms)),
   }
+}
+
+// In arcseconds. Without it, floating-point error would lose a star that's only just in reach.
+const reach_tolerance = 0.001
+
+// Returns the readings on this side of the pier at which a mount with these terms points at a star,
+// each rounded to whole arcseconds. Any that ID takes over the pole come last.
+pub fn readings_for(star: Vec3<F64>, pier: PierSide, terms: Terms) -> List<LocalPosition> {
+  var [ih, id, ch, np, ma, me] = terms
+  if pier == :west { (id, ch, np) = (-id, -ch, -np) }
+  (ch, np, ma, me) = (as_radians(ch), as_radians(np), as_radians(ma), as_radians(me))
+
+  // The declination has to put the tube as far from the mount's own pole as the star is, and then
+  // the hour angle turns it onto the star. The ends of the declination's range are tried too, since
+  // an answer that's right at one may be worked out as just past it.
+  goal = Quat.from_euler(:xyz, -ma, -me, 0.0).inverse().rotate(star)
+  axis = angle.arcseconds(declination_axis_toward(goal, ch, np))
+  end = F64(angle.quarter_turn)
+  declinations = [wrapped(axis - id), wrapped(F64(angle.half_turn) - axis - id), end, -end]
+
+  var readings = List<LocalPosition>()
+  for declination in declinations.sorted_by(declination => is_turned_over(declination + id)) {
+    axes = Quat.from_euler(:zxy, 0.0, np, -as_radians(declination + id))
+    tube = axes.rotate(vec3(ch.cos(), -ch.sin(), 0.0))
+    gap = angle.arcseconds(sky.latitude_of(tube) - sky.latitude_of(goal))
+    if declination.abs() > end or gap.abs() > reach_tolerance { continue }
+    hour_angle = angle.arcseconds(sky.longitude_of(tube) - sky.longitude_of(goal)) - ih
+    readings.push(LocalPosition {
+      hour_angle: angle.nearest(hour_angle),
+      declination: angle.nearest(declination),
+    })
+  }
+
+  readings
+}
+
+fn as_radians(arcseconds: F64) -> F64 { arcseconds * angle.radians(1) }
+
+// Returns the angle of the declination axis, within a quarter turn, that brings the tube nearest to
+// the goal's latitude. All are in radians. An arcsine would be shorter, but is coarse near the
+// pole.
+fn declination_axis_toward(goal: Vec3<F64>, ch: F64, np: F64) -> F64 {
+  // The sine and the cosine are both scaled by cos CH cos NP, which may be zero or negative.
+  sine = goal.z + ch.sin() * np.sin()
+  cosine_squared =
+    (goal.x.hypot(goal.y) * np.cos()).powi(2) - (goal.z * np.sin() + ch.sin()).powi(2)
+  axis = sine.atan2(max(cosine_squared, 0.0).sqrt())
+  if ch.cos() * np.cos() < 0.0 { -axis } else { axis }
 }

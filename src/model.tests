@@ -1,7 +1,6 @@
 import extra/dual { Dual }
 import ./made_up { TermSize }
-import ./sightings { PierSide }
-import ./sky { Air, LocalPosition, Site }
+import ./sky { Air, Site }
 
 // From the pole, every star with a positive declination is up.
 fn observe(
@@ -128,7 +127,7 @@ test "upright terms point the mount in the same way" (
   expect (observation.pointing(upright(terms)) - observation.pointing(terms)).length() < 1e-12
 }
 
-// The rest of this file follows README.md's ways of applying a model, as a mount's software would.
+// The next tests follow README.md's ways of applying a model, as a mount's software would.
 
 // Returns how many arcseconds a place is from where the model says that the mount points. The place
 // has x on the meridian, y to the west and z to the north.
@@ -148,6 +147,10 @@ fn in_radians(terms: Terms, pier: PierSide) -> Terms {
 }
 
 fn exact_gap(terms: Terms, mount: LocalPosition, pier: PierSide) -> F64 {
+  gap(exact_place(terms, mount, pier), terms, mount, pier)
+}
+
+fn exact_place(terms: Terms, mount: LocalPosition, pier: PierSide) -> Vec3<F64> {
   [ih, id, ch, np, ma, me] = in_radians(terms, pier)
   (h, d) = (angle.radians(mount.hour_angle) + ih, angle.radians(mount.declination) + id)
   var x = ch.cos() * d.cos(), y = ch.sin(), z = ch.cos() * d.sin()
@@ -155,7 +158,7 @@ fn exact_gap(terms: Terms, mount: LocalPosition, pier: PierSide) -> F64 {
   (x, y) = made_up.turned(x, y, h)
   (x, z) = made_up.turned(x, z, me)
   (y, z) = made_up.turned(y, z, ma)
-  gap(vec3(x, y, z), terms, mount, pier)
+  vec3(x, y, z)
 }
 
 // `h` and `d` are where the corrections for CH, NP, MA and ME are worked out.
@@ -251,4 +254,88 @@ test "the gaps are those in README.md's table" {
   rough: Terms = [0.0, 0.0, 600.0, 0.0, 1800.0, -1800.0]
   expect declinations.map(at => worst_gap(made_up.terms, at).round()) == [2.0, 7.0, 90.0]
   expect declinations.map(at => worst_gap(rough, at).round()) == [32.0, 149.0, 2204.0]
+}
+
+// The rest of this file checks the readings that point at a star against README.md's exact steps.
+
+fn exact_direction(terms: Terms, mount: LocalPosition, pier: PierSide) -> Vec3<F64> {
+  place = exact_place(terms, mount, pier)
+  vec3(place.x, -place.y, place.z)
+}
+
+// A reading is tried at its two ends too, since that's where floating-point error could lose it.
+fn expect_reachable(terms: Terms, mount: LocalPosition, pier: PierSide) {
+  for declination in [mount.declination, angle.quarter_turn, -angle.quarter_turn] {
+    star = exact_direction(terms, LocalPosition { ..mount, declination }, pier)
+    readings = readings_for(star, pier, terms)
+    expect not readings.is_empty()
+    for reading in readings {
+      expect angle.arcseconds(space.angle_between(exact_direction(terms, reading, pier), star))
+        <= 1.0
+    }
+
+    // If this reading isn't over the pole, nor is the first, give or take its rounding.
+    id = if pier == :east { terms[1] } else { -terms[1] }
+    if wrapped(F64(declination) + id).abs() < F64(angle.quarter_turn) {
+      expect wrapped(F64(readings[0].declination) + id).abs() <= F64(angle.quarter_turn) + 0.5
+    }
+  }
+}
+
+type Tenths = Int where -6_480_000 <= it <= 6_480_000
+
+test "wherever a reading points is in reach, for terms of any size" (
+  tenths: [Tenths; 6],
+  mount: LocalPosition,
+  pier: PierSide,
+) {
+  var terms = perfect_mount
+  for at, count in tenths { terms[at] = F64(count) / 10.0 }
+  expect_reachable(terms, mount, pier)
+}
+
+// A quarter turn of CH puts the tube along the declination axis, and one of NP makes the two axes
+// parallel.
+test "wherever a reading points is in reach, even if the mount can only sweep a circle" {
+  tilts = [0.0, 600.0, 323_999.9, 324_000.0, -324_000.0, 648_000.0]
+  terms: Terms = [310.0, each(0.0, -240.0, 360_000.0), each(tilts), each(tilts), 180.0, -420.0]
+  mount = LocalPosition { hour_angle: 5000, declination: each(0, -200_000) }
+  expect_reachable(terms, mount, each(PierSide.all))
+}
+
+fn star_at(declination: angle.Latitude) -> Vec3<F64> {
+  LocalPosition { hour_angle: 5000, declination }.direction()
+}
+
+test "a perfect mount reads the star's position, right up to the pole" (
+  star: LocalPosition,
+  pier: PierSide,
+) {
+  reading = readings_for(star.direction(), pier, perfect_mount)[0]
+  expect reading.declination == star.declination
+  if star.declination.abs() < angle.quarter_turn { expect reading == star }
+}
+
+test "CH and NP leave a patch around each pole that's out of reach" {
+  (terms, pier): (Terms, PierSide) = ([0.0, 0.0, 600.0, 200.0, 0.0, 0.0], each(PierSide.all))
+  for (edge, toward_pole) in [(angle.quarter_turn - 800, 1), (400 - angle.quarter_turn, -1)] {
+    expect readings_for(star_at(edge), pier, terms)[0].declination
+      == toward_pole * angle.quarter_turn
+    expect readings_for(star_at(edge + toward_pole), pier, terms) == []
+  }
+}
+
+test "ID keeps one side from the pole, and gives the other side two readings" {
+  terms: Terms = [0.0, -600.0, 0.0, 0.0, 0.0, 0.0]
+  expect readings_for(star_at(angle.quarter_turn - 599), :east, terms) == []
+  expect readings_for(star_at(angle.quarter_turn - 100), :west, terms) == [
+    LocalPosition { hour_angle: 5000, declination: angle.quarter_turn - 700 },
+    LocalPosition { hour_angle: 5000 - angle.half_turn, declination: angle.quarter_turn - 500 },
+  ]
+}
+
+test "a mount that was never synced may only reach a star from over the pole" {
+  terms: Terms = [0.0, F64(angle.half_turn), 0.0, 0.0, 0.0, 0.0]
+  expect readings_for(star_at(1000), each(PierSide.all), terms)
+    == [LocalPosition { hour_angle: 5000 - angle.half_turn, declination: -1000 }]
 }
