@@ -50,6 +50,20 @@ pub fn Target.local_star(self) -> LocalPosition { @star.local(@sidereal_time) }
 
 pub fn Target.altitude(self) -> Int { @site.altitude(@local_star()) }
 
+// Returns the sighting that it would be, if the mount read this with the star centred.
+pub fn Target.sighting(self, reading: Position) -> Sighting {
+  Sighting {
+    line: @line,
+    name: @name,
+    site: @site,
+    air: @air,
+    right_ascension: @star.right_ascension,
+    star: @local_star(),
+    mount: reading.local(@sidereal_time),
+    pier: @pier,
+  }
+}
+
 pub data InvalidInput { message: Text }
 
 InvalidInput is Shown {

@@ -39,6 +39,11 @@ pub fn Position.local(self, sidereal_time: Angle) -> LocalPosition {
   LocalPosition { hour_angle, declination: @declination }
 }
 
+pub fn LocalPosition.among_stars(self, sidereal_time: Angle) -> Position {
+  right_ascension = (sidereal_time - @hour_angle).floor_mod(angle.turn)
+  Position { right_ascension, declination: @declination }
+}
+
 pub fn LocalPosition.direction(self) -> Vec3<F64> {
   direction(-angle.radians(@hour_angle), angle.radians(@declination))
 }
