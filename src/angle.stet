@@ -81,3 +81,19 @@ fn whole(text: Str) -> F64? {
 fn sixtieths(count: F64?) -> F64? {
   if count is some(n) and n < 60.0 { n / 60.0 } else { none }
 }
+
+// Writes a right ascension, such as "05:36:49.00", which is always under 24 hours.
+pub fn in_hours(right_ascension: Angle) -> Text {
+  // An arcsecond is a fifteenth of a second of time. Adding 7 rounds to the nearest.
+  hundredths = (right_ascension.floor_mod(turn) * 100 + 7) / 15
+  "{with_colons(hundredths / 100)}.{(hundredths % 100).zero_pad(2)}"
+}
+
+// Writes a declination, such as "-05:17:08". Zero is positive.
+pub fn in_degrees(declination: Latitude) -> Text {
+  "{if declination < 0 { "-" } else { "+" }}{with_colons(declination.abs())}"
+}
+
+fn with_colons(seconds: Int) -> Text {
+  "{(seconds / 3600).zero_pad(2)}:{(seconds / 60 % 60).zero_pad(2)}:{(seconds % 60).zero_pad(2)}"
+}

@@ -50,3 +50,20 @@ test "every angle reads back from its degrees, minutes and seconds" (angle: Angl
   sign = if angle < 0 { "-" } else { "" }
   expect parse("{sign}{size / 3600}:{size / 60 % 60}:{size % 60}", :degrees) == angle
 }
+
+test "a right ascension is written to a hundredth of a second, and under 24 hours" {
+  expect in_hours(each(0, turn, -turn)) == "00:00:00.00"
+  expect in_hours(1) == "00:00:00.07" and in_hours(2) == "00:00:00.13"
+  expect in_hours(303_135) == "05:36:49.00"
+  expect in_hours(each(turn - 1, -1)) == "23:59:59.93"
+}
+
+test "a declination is written with its sign, and zero is positive" {
+  expect in_degrees(0) == "+00:00:00" and in_degrees(-1) == "-00:00:01"
+  expect in_degrees(-19_028) == "-05:17:08" and in_degrees(quarter_turn) == "+90:00:00"
+}
+
+test "a position that's written reads back" (right_ascension: Angle, declination: Latitude) {
+  expect parse(in_hours(right_ascension), :hours) == right_ascension.floor_mod(turn)
+  expect parse(in_degrees(declination), :degrees) == declination
+}

@@ -1,5 +1,7 @@
 // The text that the astronomer reads, and the file that the mount's software loads.
+import csv
 import unicode
+import ./aim
 import ./angle
 import ./fit
 import ./model { Term, Terms }
@@ -182,8 +184,8 @@ fn residual_table(outcome: Outcome) -> Text {
 }
 
 fn residual_row(entry: Entry, terms: Terms) -> List<Text> {
-  altitude = F64(entry.sighting.altitude()) / F64(angle.degree)
-  var row: List<Text> = ["{entry.sighting.line}", entry.sighting.name, "{altitude.to_fixed(1)}°"]
+  altitude = altitude_text(entry.sighting.altitude())
+  var row: List<Text> = ["{entry.sighting.line}", entry.sighting.name, "{altitude}°"]
   if entry.observation() is some(observation) {
     residual = observation.residual(terms)
     row.append(["{residual.east}", "{residual.north}", "{residual.total}"])
@@ -194,6 +196,8 @@ fn residual_row(entry: Entry, terms: Terms) -> List<Text> {
   row.push(describe(entry.verdict))
   row
 }
+
+fn altitude_text(altitude: Int) -> Text { (F64(altitude) / F64(angle.degree)).to_fixed(1) }
 
 fn describe(verdict: Verdict) -> Text {
   match verdict {
@@ -242,3 +246,36 @@ pub fn poor(outcome: Outcome) -> Text {
 fn against_limit(figure: F64, limit: F64) -> Text {
   "{figure.to_fixed(1)}, and the limit is {limit.to_fixed(1)}"
 }
+
+// Says where to send the mount for each target, as CSV.
+pub fn answers(answered: [aim.Answer]) -> Text {
+  var out = csv.Writer.for_programs(',', line_ending: :lf)
+  out.write_row(["line", "star", "altitude", "pier", "mount_ra", "mount_dec", "miss", "verdict"])
+  for answer in answered { out.write_row(answer_row(answer)) }
+  out.take_text()
+}
+
+fn answer_row(answer: aim.Answer) -> List<Text> {
+  (right_ascension, declination, verdict): (Text, Text, Text) = match answer.verdict {
+    :aimed(at) => (angle.in_hours(at.right_ascension), angle.in_degrees(at.declination), "aimed")
+    :below_horizon => ("", "", "below the horizon")
+    :out_of_reach => ("", "", "out of reach")
+  }
+
+  target = answer.target
+  miss = if answer.miss is some(total) { "{total}" } else { "" }
+  [
+    "{target.line}",
+    shown_name(target.name),
+    altitude_text(target.altitude()),
+    target.pier.name,
+    right_ascension,
+    declination,
+    miss,
+    verdict,
+  ]
+}
+
+// A table makes a name safe for a terminal, so going through one gives it just as the report has
+// it.
+fn shown_name(name: Str) -> Text { unicode.format_table([[name]], []).trim_suffix("\n") }
