@@ -1,7 +1,10 @@
-// Reads sightings, fits a pointing model to them, and reports it.
+// Reads sightings, fits a pointing model to them, and reports it. Or aims at targets with a model.
 import cli
 import io
+import ./aim
 import ./fit
+import ./model
+import ./model_file
 import ./report
 import ./rounds
 import ./sightings
@@ -10,36 +13,58 @@ import ./sightings
 //
 // The file's header names its columns: time, latitude, longitude, star_ra, star_dec, mount_ra and
 // mount_dec, and optionally star, pier, pressure and temperature.
+//
+// With --aim, the file holds targets, and the answer is where to send the mount for each. Then
+// mount_ra and mount_dec are optional, and pier may be auto.
 data Options {
   sightings: cli.FileOrDash,  // the CSV file, or - for standard input
   out: cli.File?,             // save the model for the mount here, instead of printing it
   allow_poor: Bool,           // print or save the fit even if it's poor
+  aim: cli.File?,             // fit nothing, and aim at the file's targets with this model
 }
 
-Options is cli.Cli { sightings as "SIGHTINGS", out as "-o --out" }
+Options is cli.Cli {
+  sightings as "SIGHTINGS", out as "-o --out", aim as "--aim MODEL"
+}
 
 table Exit    | code: u8 {
   refused     | 1
+  not_aimed   | 1
   bad_input   | 2
   lost_output | 3
 }
 
 data Failure { exit: Exit, message: Text }
 
-// A refused fit writes nothing, and `run` and `save` are the only way to write a file.
+// A refused fit writes nothing, and `run_fit` and `save` are the only way to write a file.
 claim before io.save_or_print(_, _) { rounds.settle returned _ }
 claim before io.save_or_print(_, _) { io.is_same_file returned false }
 claim never uses files except [files.read, io.save_or_print]
 claim never uses io.save_or_print except [save]
-claim never uses save except [run]
+claim never uses save except [run_fit]
 
-fn read_sightings(source: Path?) -> List<sightings.Sighting> {
-  bytes = io.reader_or_stdin(source).read_all() catch e {
+fn read_bytes(source: Path?) -> List<u8> {
+  io.reader_or_stdin(source).read_all() catch e {
     fail Failure { exit: :bad_input, message: "{e}" }
   }
+}
 
+fn read_sightings(source: Path?) -> List<sightings.Sighting> {
+  bytes = read_bytes(source)
   text = bytes.utf8() else fail Failure { exit: :bad_input, message: "the sightings aren't UTF-8" }
   sightings.parse(text) catch e { fail Failure { exit: :bad_input, message: e.message } }
+}
+
+fn read_targets(source: Path?) -> List<sightings.Target> {
+  bytes = read_bytes(source)
+  text = bytes.utf8() else fail Failure { exit: :bad_input, message: "the targets aren't UTF-8" }
+  sightings.parse_targets(text) catch e { fail Failure { exit: :bad_input, message: e.message } }
+}
+
+fn read_model(path: Path) -> model.Terms {
+  // A stray byte does no harm in a comment, and anywhere else its line is refused.
+  text = read_bytes(path).utf8_lossy()
+  model_file.parse(text) catch e { fail Failure { exit: :bad_input, message: e.message } }
 }
 
 fn fit_model(all: [sightings.Sighting]) -> rounds.Outcome {
@@ -90,10 +115,10 @@ fn holds_sightings(path: Path) -> Bool {
   sightings.has_header(start)
 }
 
-fn save(destination: Path, model_file: Str) {
+fn save(destination: Path, contents: Str) {
   claim before io.save_or_print(path, _) { path == destination }
 
-  io.save_or_print(destination, add => add(model_file)) catch e {
+  io.save_or_print(destination, add => add(contents)) catch e {
     fail Failure { exit: :lost_output, message: "the model wasn't saved: {e}" }
   }
 }
@@ -102,7 +127,7 @@ spec fn may_give(outcome: rounds.Outcome, options: Options) -> Bool {
   options.allow_poor or not report.is_poor(outcome)
 }
 
-fn run(options: Options) {
+fn run_fit(options: Options) {
   // What's saved is the model that was fitted, and it goes where the astronomer asked.
   claim before save(path, contents) {
     options.out is some(out)
@@ -166,12 +191,38 @@ fn run(options: Options) {
   }
 }
 
+// Returns whether every target is aimed.
+fn run_aim(source: Path?, model_path: Path) -> Bool {
+  terms = read_model(model_path)
+  answers = read_targets(source).map(target => aim.answer(target, terms))
+  print(report.answers(answers))
+  answers.all(answer => answer.verdict is :aimed(_))
+}
+
+fn check_aim_options(options: Options) {
+  var others = List<Str>()
+  if options.out is not none { others.push("--out") }
+  if options.allow_poor { others.push("--allow-poor") }
+  if not others.is_empty() {
+    fail Failure { exit: :bad_input, message: "--aim can't be used with {others.join(" or ")}" }
+  }
+}
+
+// Returns the exit code.
+fn run(options: Options) -> u8 {
+  if options.aim is some(file) {
+    check_aim_options(options)
+    return if run_aim(options.sightings.path(), file.path()) { 0 } else { Exit.not_aimed.code }
+  }
+
+  run_fit(options)
+  0
+}
+
 fn main() -> u8 {
   options = cli.read<Options>("pointing") catch e { return cli.report(e) }
   run(options) catch failure {
     io.print_error("pointing: {failure.message}")
-    return failure.exit.code
+    failure.exit.code
   }
-
-  0
 }
