@@ -10,6 +10,24 @@ pub type Verdict = aimed(Position) | below_horizon | out_of_reach
 pub data Answer { target: Target, verdict: Verdict, miss: angle.Difference? }
 
 pub fn answer(target: Target, terms: Terms) -> Answer {
+  claim identical(result.target, target)
+
+  // A target below the horizon is said to be so, which leaves it no position. No other target is.
+  claim (result.verdict is :below_horizon) == (target.altitude() < 0)
+
+  // Any other has a position, unless there's no reading for its refracted star on its own side.
+  claim if target.altitude() >= 0 {
+    star = target.site.refracted(target.local_star(), target.air)
+    (result.verdict is :out_of_reach) == model.readings_for(star, target.pier, terms).is_empty()
+  }
+
+  // By the rotations that a fit uses, a position points at the star.
+  claim if result.verdict is :aimed(position) {
+    Observation(target.sighting(position)).separation(terms) <= 1.01
+  }
+
+  claim (result.miss is none) == (target.reading is none or target.altitude() < 0)
+
   Answer { target, verdict: verdict(target, terms), miss: miss(target, terms) }
 }
 

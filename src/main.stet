@@ -193,6 +193,17 @@ fn run_fit(options: Options) {
 
 // Returns whether every target is aimed.
 fn run_aim(source: Path?, model_path: Path) -> Bool {
+  // Nothing is printed until both files have been read. Then each target is answered, in order.
+  claim before print(text) {
+    any model_file.parse(_) returned terms {
+      any sightings.parse_targets(_) returned targets {
+        text == report.answers(targets.map(target => aim.answer(target, terms)))
+      }
+    }
+  }
+
+  claim if succeeds { print returned _ }
+
   terms = read_model(model_path)
   answers = read_targets(source).map(target => aim.answer(target, terms))
   print(report.answers(answers))
@@ -210,6 +221,11 @@ fn check_aim_options(options: Options) {
 
 // Returns the exit code.
 fn run(options: Options) -> u8 {
+  // Aiming fits nothing and writes no file.
+  claim if options.aim is not none { rounds.settle never called and io.save_or_print never called }
+
+  claim if succeeds and options.aim is none { result == 0 and run_fit(options) returned _ }
+
   if options.aim is some(file) {
     check_aim_options(options)
     return if run_aim(options.sightings.path(), file.path()) { 0 } else { Exit.not_aimed.code }

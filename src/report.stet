@@ -256,6 +256,15 @@ pub fn answers(answered: [aim.Answer]) -> Text {
 }
 
 fn answer_row(answer: aim.Answer) -> List<Text> {
+  // The side is the target's, and the position is the one that it was aimed at, or else blank.
+  claim result.size == 8 and result[3] == answer.target.pier.name
+  claim if answer.verdict is :aimed(at) {
+    result[4] == angle.in_hours(at.right_ascension)
+      and result[5] == angle.in_degrees(at.declination)
+  } else {
+    result[4] == "" and result[5] == ""
+  }
+
   (right_ascension, declination, verdict): (Text, Text, Text) = match answer.verdict {
     :aimed(at) => (angle.in_hours(at.right_ascension), angle.in_degrees(at.declination), "aimed")
     :below_horizon => ("", "", "below the horizon")
