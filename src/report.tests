@@ -160,6 +160,18 @@ test "a wrong star that gets most of the good ones thrown out gives no model" {
   expect rounds.settle(outvoted_night(13, 10, 20, 0, -3600)) fails fit.Refusal.no_convergence
 }
 
+test "a wrong star that costs good sightings is warned of, if there's a model" {
+  var costly_nights = 0
+  for seed in 0..20 {
+    outcome = rounds.settle(outvoted_night(u64(seed), 5, 10, 0, -1200)) catch _ { continue }
+    if outcome.entries[5..].all(entry => entry.is_kept()) { continue }
+    costly_nights += 1
+    expect unchecked_lines(outcome).first_items(5) == [2, 3, 4, 5, 6]
+  }
+
+  expect costly_nights > 0
+}
+
 // Returns the lines that are warned of, with these rows after the header and before the rest.
 fn unchecked_with(first: [Str], rest: [Str]) -> List<Int> {
   header = nights.wrong_twice.lines()[0]
