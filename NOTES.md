@@ -1,7 +1,10 @@
 # Notes
 
 ## Open questions about the spec
-None.
+- Is it right that a J2000 star stays one star when its position of date changes? The ticket treats
+  each row as if its position of date had been written. But that can round to another arcsecond
+  between two centrings, and then a wrong star would vouch for itself, against rule 6. So rule 6 wins:
+  such a file may get a warning that the converted file wouldn't. Nothing else differs.
 
 ## Rules that must always hold
 1. Two angles are never more than half a turn apart: 359.9 and 0.1 degrees are 0.2 degrees apart.
@@ -22,11 +25,14 @@ None.
 11. I'm never given a position for a target below the horizon, and always for any other that's in
     reach.
 12. Aiming changes no file.
+13. A J2000 star is fitted, or aimed at, within one arcsecond of where the IAU 1976 angles put it at
+    that row's time, before refraction. No other position is precessed.
 
 ## Other rules
 - Every angle that's read is rounded to a whole arcsecond. A difference of exactly half a turn is
   positive.
-- A catalogue position is the star's position of date (JNow). A J2000 position isn't precessed.
+- Rule 13 is measured from the J2000 position once it's rounded. Its position of date is rounded too,
+  and that's the target of rule 10, and the star that the horizon, `auto` and repeats go by.
 - Refraction is Saemundsson's formula. Sidereal time is the mean one, with UTC taken for UT1.
 - The horizon is judged before refraction, so a star that only refraction lifts into view is rejected.
 - The model file is `NAME=value` lines, and its terms mean the exact rotations. The tool doesn't warn
@@ -40,9 +46,11 @@ None.
   terms and residuals come from the plain fit.
 - A sighting that the others can't check is kept and warned of. That's one where the terms would take
   up more than three quarters of an error in it. The exit code is still 0.
-- Kept sightings with the same `star_ra`, `star_dec` and pier side, once rounded, are of one star,
+- Kept sightings with the same position of date and pier side, once rounded, are of one star,
   whatever their names. A right ascension of 360 is 0. If the terms would take up more than three
   quarters of an error that they all share, each gets that warning too. No line is warned of twice.
+- If rows on one side of the pier give one J2000 position several positions of date, the kept
+  sightings at all of those are also judged as one star, whichever equinox they're written in.
 - A fit is poor if its RMS miss with the model is over 120.0, or any term's uncertainty is over 600.0.
   Both are judged as the report prints them, so 120.0 isn't poor. Only the final fit is judged.
 - A poor fit is refused like any other. The message gives each figure that's over, with its limit and
