@@ -1,4 +1,4 @@
-// Where a star appears from a site: sidereal time, the horizon and refraction.
+// Where a star appears from a site: precession, sidereal time, the horizon and refraction.
 //
 // Directions are unit vectors in the site's equatorial frame, where x is on the meridian, y is east
 // and z is the north celestial pole. In the horizon frame, x is south, y is east and z is up.
@@ -14,19 +14,42 @@ pub type Hectopascals = F64 where 0.0 <= it <= 1200.0
 pub type Celsius = F64 where -100.0 <= it <= 100.0
 pub data Air { pressure: Hectopascals = 1010.0, temperature: Celsius = 10.0 }
 
-// A position that turns with the stars, for the equinox of the date.
+// A position that turns with the stars. It's for the equinox of the date, unless it's called J2000.
 pub data Position { right_ascension: Angle, declination: Latitude }
 
 // A position that's fixed to the site. The hour angle is positive to the west of the meridian.
 pub data LocalPosition { hour_angle: Difference, declination: Latitude }
 
 const j2000_unix_seconds = 946_728_000
+const days_per_century = 36_525.0
+
+fn days_since_j2000(time: Moment) -> F64 {
+  (time - Moment.from_seconds(j2000_unix_seconds)).float_seconds() / 86_400.0
+}
+
+// Returns a J2000 position's position of date, by the IAU 1976 angles (Meeus, 21.3).
+pub fn precessed(j2000: Position, time: Moment) -> Position {
+  t = days_since_j2000(time) / days_per_century
+  zeta = 2306.2181 * t + 0.30188 * t.powi(2) + 0.017998 * t.powi(3)
+  theta = 2004.3109 * t - 0.42665 * t.powi(2) - 0.041833 * t.powi(3)
+  z = 2306.2181 * t + 1.09468 * t.powi(2) + 0.018203 * t.powi(3)
+  arcsecond = angle.radians(1)
+  precession = Quat.from_euler(:zyz, z * arcsecond, -theta * arcsecond, zeta * arcsecond)
+
+  // In this frame, x is at the equinox and not on the meridian.
+  before = direction(angle.radians(j2000.right_ascension), angle.radians(j2000.declination))
+  after = precession.rotate(before)
+  Position {
+    right_ascension: angle.from_radians(longitude_of(after)).floor_mod(angle.turn),
+    declination: angle.from_radians(latitude_of(after)),
+  }
+}
 
 // Returns the local mean sidereal time (Meeus, Astronomical Algorithms, 12.4). UTC stands in for
 // UT1.
 pub fn Site.sidereal_time(self, time: Moment) -> Angle {
-  days = (time - Moment.from_seconds(j2000_unix_seconds)).float_seconds() / 86_400.0
-  centuries = days / 36_525.0
+  days = days_since_j2000(time)
+  centuries = days / days_per_century
   greenwich = 280.46061837
     + 360.98564736629 * days
     + 0.000387933 * centuries.powi(2)
