@@ -1,6 +1,11 @@
 # Notes
 
 ## Open questions about the spec
+- Should a right ascension that ends in exactly half an arcsecond still be rounded as before? Four of
+  the J2000 ticket's cases round 00:08:23.3, 00:42:44.3, 06:45:08.9 or 10:08:22.3 down, and ten other
+  halves up. The tool has always rounded all of those up, and the ticket says that reading doesn't
+  change. So it hasn't, and those cases' answers differ by up to an arcsecond: Sirius as JNow is sent
+  to 06:44:07.73, as it is without the column, where the case has 06:44:07.67.
 - Is it right that a J2000 star stays one star when its position of date changes? The ticket treats
   each row as if its position of date had been written. But that can round to another arcsecond
   between two centrings, and then a wrong star would vouch for itself, against rule 6. So rule 6 wins:

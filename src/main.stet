@@ -12,7 +12,8 @@ import ./sightings
 // Fits a telescope mount's pointing model to a CSV file of sightings.
 //
 // The file's header names its columns: time, latitude, longitude, star_ra, star_dec, mount_ra and
-// mount_dec, and optionally star, pier, pressure and temperature.
+// mount_dec, and optionally star, pier, pressure, temperature and equinox. The equinox says how
+// star_ra and star_dec are written, and is J2000 or JNow (the default).
 //
 // With --aim, the file holds targets, and the answer is where to send the mount for each. Then
 // mount_ra and mount_dec are optional, and pier may be auto.

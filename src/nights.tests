@@ -236,3 +236,123 @@ pub const at_the_limit_printed: Str = """
   MA=243.6
   ME=-414.2
   """
+
+// Every star is straight from a J2000 catalogue.
+pub const in_j2000: Str = """
+  star,time,latitude,longitude,star_ra,star_dec,equinox,mount_ra,mount_dec,pier
+  Capella,2027-01-05T21:07:00Z,51.48,-2.59,05:16:41.4,+45:59:53,J2000,05:18:53.27,+46:05:25,west
+  Betelgeuse,2027-01-05T21:11:00Z,51.48,-2.59,05:55:10.3,+07:24:25,J2000,05:56:51.40,+07:29:12,west
+  Rigel,2027-01-05T21:15:00Z,51.48,-2.59,05:14:32.3,-08:12:06,J2000,05:16:03.27,-08:04:57,west
+  Aldebaran,2027-01-05T21:19:00Z,51.48,-2.59,04:35:55.2,+16:30:33,J2000,04:37:41.07,+16:37:38,west
+  Procyon,2027-01-05T21:23:00Z,51.48,-2.59,07:39:18.1,+05:13:30,J2000,07:40:55.73,+05:14:02,west
+  Pollux,2027-01-05T21:27:00Z,51.48,-2.59,07:45:18.9,+28:01:34,J2000,07:47:19.20,+28:00:50,west
+  Mirfak,2027-01-05T21:31:00Z,51.48,-2.59,03:24:19.4,+49:51:40,J2000,03:26:20.73,+50:07:25,east
+  Hamal,2027-01-05T21:35:00Z,51.48,-2.59,02:07:10.4,+23:27:45,J2000,02:08:59.00,+23:44:13,east
+  Alpheratz,2027-01-05T21:39:00Z,51.48,-2.59,00:08:23.3,+29:05:26,J2000,00:09:59.93,+29:19:51,east
+  Schedar,2027-01-05T21:43:00Z,51.48,-2.59,00:40:30.4,+56:32:14,J2000,00:41:48.13,+56:46:27,east
+  Dubhe,2027-01-05T21:47:00Z,51.48,-2.59,11:03:43.7,+61:45:03,J2000,11:06:22.67,+61:35:07,west
+  Markab,2027-01-05T21:51:00Z,51.48,-2.59,23:04:45.7,+15:12:19,J2000,23:06:33.60,+15:25:30,east
+  Menkar,2027-01-05T21:55:00Z,51.48,-2.59,03:02:16.8,+04:05:23,J2000,03:04:08.47,+04:22:01,east
+  Alderamin,2027-01-05T21:59:00Z,51.48,-2.59,21:18:34.8,+62:35:08,J2000,21:19:06.53,+62:41:33,east
+  Kochab,2027-01-05T22:03:00Z,51.48,-2.59,14:50:42.3,+74:09:20,J2000,14:52:10.87,+73:55:28,west
+  Regulus,2027-01-05T22:07:00Z,51.48,-2.59,10:08:22.3,+11:58:02,J2000,10:10:00.53,+11:53:04,west
+  """
+
+pub const in_j2000_printed: Str = """
+  Kept 16 of 16 sightings, in 1 round. Angles are in arcseconds.
+  RMS miss: 409.6 without the model, and 7.1 with it.
+
+  Term   Value  Uncertainty  Meaning
+  IH     310.0          1.8  index error in hour angle
+  ID    -243.1          2.4  index error in declination
+  CH      93.5          2.5  collimation error
+  NP     -56.2          4.5  axes not perpendicular
+  MA     182.7          3.1  polar axis east of the north pole
+  ME    -420.8          1.9  polar axis below the north pole
+
+  Line  Star        Altitude  East  North  Total  Verdict
+     2  Capella        75.6°    -4     10     11  kept
+     3  Betelgeuse     40.0°     0     -3      3  kept
+     4  Rigel          28.5°     3      2      4  kept
+     5  Aldebaran      54.6°     7     -7     10  kept
+     6  Procyon        27.0°    -3      1      3  kept
+     7  Pollux         44.7°    -2     -5      6  kept
+     8  Mirfak         81.1°     1     -3      3  kept
+     9  Hamal          51.7°    10      1     10  kept
+    10  Alpheratz      37.7°    -1     14     14  kept
+    11  Schedar        56.7°    -1     -2      3  kept
+    12  Dubhe          40.7°    -7      2      7  kept
+    13  Markab         15.7°    -5     -2      5  kept
+    14  Menkar         38.2°     1      3      3  kept
+    15  Alderamin      35.8°    -6      0      6  kept
+    16  Kochab         37.2°     6      5      8  kept
+    17  Regulus        16.7°    -1      5      5  kept
+
+  # Pointing model, in arcseconds. True position = mount reading + corrections.
+  IH=310.0
+  ID=-243.1
+  CH=93.5
+  NP=-56.2
+  MA=182.7
+  ME=-420.8
+  """
+
+// Some stars were converted by hand. Aldebaran wasn't, though its equinox is blank.
+pub const mixed_equinoxes: Str = """
+  star,time,latitude,longitude,star_ra,star_dec,equinox,mount_ra,mount_dec,pier
+  Capella,2027-01-05T21:07:00Z,51.48,-2.59,05:16:41.4,+45:59:53,J2000,05:18:52.67,+46:05:12,west
+  Betelgeuse,2027-01-05T21:11:00Z,51.48,-2.59,05:56:38.07,+07:24:35,JNow,05:56:51.27,+07:29:17,west
+  Rigel,2027-01-05T21:15:00Z,51.48,-2.59,05:14:32.3,-08:12:06,J2000,05:16:02.53,-08:05:06,west
+  Aldebaran,2027-01-05T21:19:00Z,51.48,-2.59,04:35:55.2,+16:30:33,,04:37:40.80,+16:37:43,west
+  Procyon,2027-01-05T21:23:00Z,51.48,-2.59,07:39:18.1,+05:13:30,J2000,07:40:56.27,+05:13:56,west
+  Pollux,2027-01-05T21:27:00Z,51.48,-2.59,07:45:18.9,+28:01:34,J2000,07:47:19.73,+28:00:54,west
+  Mirfak,2027-01-05T21:31:00Z,51.48,-2.59,03:24:19.4,+49:51:40,J2000,03:26:21.33,+50:07:28,east
+  Hamal,2027-01-05T21:35:00Z,51.48,-2.59,02:08:41.80,+23:35:24,JNow,02:08:58.60,+23:43:51,east
+  Alpheratz,2027-01-05T21:39:00Z,51.48,-2.59,00:08:23.3,+29:05:26,J2000,00:09:59.53,+29:19:34,east
+  Schedar,2027-01-05T21:43:00Z,51.48,-2.59,00:40:30.4,+56:32:14,J2000,00:41:48.80,+56:46:30,east
+  Dubhe,2027-01-05T21:47:00Z,51.48,-2.59,11:05:22.87,+61:36:17,,11:06:23.53,+61:35:06,west
+  Markab,2027-01-05T21:51:00Z,51.48,-2.59,23:04:45.7,+15:12:19,J2000,23:06:34.33,+15:25:33,east
+  Menkar,2027-01-05T21:55:00Z,51.48,-2.59,03:02:16.8,+04:05:23,J2000,03:04:09.13,+04:22:04,east
+  Alderamin,2027-01-05T21:59:00Z,51.48,-2.59,21:18:34.8,+62:35:08,J2000,21:19:08.20,+62:41:31,east
+  Kochab,2027-01-05T22:03:00Z,51.48,-2.59,14:50:42.3,+74:09:20,J2000,14:52:09.27,+73:55:27,west
+  Regulus,2027-01-05T22:07:00Z,51.48,-2.59,10:08:22.3,+11:58:02,J2000,10:10:00.67,+11:53:02,west
+  """
+
+pub const mixed_equinoxes_printed: Str = """
+  Kept 15 of 16 sightings, in 2 rounds. Angles are in arcseconds.
+  RMS miss: 415.8 without the model, and 7.5 with it.
+
+  Term   Value  Uncertainty  Meaning
+  IH     312.4          2.0  index error in hour angle
+  ID    -244.1          2.8  index error in declination
+  CH      96.9          2.7  collimation error
+  NP     -58.9          4.9  axes not perpendicular
+  MA     185.4          3.5  polar axis east of the north pole
+  ME    -417.8          2.2  polar axis below the north pole
+
+  Line  Star        Altitude  East  North  Total  Verdict
+     2  Capella        75.6°    -8      0      8  kept
+     3  Betelgeuse     40.0°    -1      4      4  kept
+     4  Rigel          28.5°    -6     -4      8  kept
+     5  Aldebaran      54.6°  1342    195   1356  outlier in round 1
+     6  Procyon        27.0°     6     -4      7  kept
+     7  Pollux         44.7°     7      0      7  kept
+     8  Mirfak         81.1°     5      2      5  kept
+     9  Hamal          51.7°     0    -18     18  kept
+    10  Alpheratz      37.7°   -11     -1     11  kept
+    11  Schedar        56.7°     1      3      4  kept
+    12  Dubhe          40.7°     2     -1      2  kept
+    13  Markab         15.7°     0      3      3  kept
+    14  Menkar         38.2°     5      9     10  kept
+    15  Alderamin      35.8°     0     -1      1  kept
+    16  Kochab         37.2°    -1      1      2  kept
+    17  Regulus        16.7°     2      2      3  kept
+
+  # Pointing model, in arcseconds. True position = mount reading + corrections.
+  IH=312.4
+  ID=-244.1
+  CH=96.9
+  NP=-58.9
+  MA=185.4
+  ME=-417.8
+  """

@@ -14,7 +14,7 @@ pub data Sighting {
   site: Site,
   air: Air,
   right_ascension: Angle,  // The star's, which unlike its hour angle stays the same all night.
-  star: LocalPosition,     // The catalogue's position, before refraction.
+  star: LocalPosition,     // The position of date, before refraction.
   mount: LocalPosition,    // Where the mount thought it pointed.
   pier: PierSide,
 }
@@ -41,7 +41,7 @@ pub data Target {
   site: Site,
   air: Air,
   sidereal_time: Angle,
-  star: Position,      // The catalogue's position, before refraction.
+  star: Position,      // The position of date, before refraction.
   reading: Position?,  // What the mount read, if the astronomer has centred the star.
   pier: PierSide,
 }
@@ -82,7 +82,11 @@ table Column  | is_required: Bool | expected: Str {
   pier        | false             | "east or west"
   pressure    | false             | "hectopascals, from 0 to 1200"
   temperature | false             | "degrees Celsius, from -100 to 100"
+  equinox     | false             | "J2000 or JNow"
 }
+
+// How a row's star_ra and star_dec are written.
+type Equinox = j2000 | jnow
 
 pub fn parse(text: Str) -> List<Sighting> { read_rows(text, [], row => read_sighting(row)) }
 
@@ -131,9 +135,11 @@ fn check_header(names: [Text], excused: [Column]) {
 }
 
 fn read_sighting(row: csv.Reader) -> Sighting {
-  (site, sidereal_time) = read_site_and_sidereal_time(row)
+  moment = read_time(row)
+  site = read_site(row)
+  sidereal_time = site.sidereal_time(moment)
   air = read_air(row)
-  star = read_position(row, :star_ra, :star_dec)
+  star = read_star(row, moment)
   Sighting {
     line: row.line,
     name: cell_text(row, :star),
@@ -147,9 +153,11 @@ fn read_sighting(row: csv.Reader) -> Sighting {
 }
 
 fn read_target(row: csv.Reader) -> Target {
-  (site, sidereal_time) = read_site_and_sidereal_time(row)
+  moment = read_time(row)
+  site = read_site(row)
+  sidereal_time = site.sidereal_time(moment)
   air = read_air(row)
-  star = read_position(row, :star_ra, :star_dec)
+  star = read_star(row, moment)
   has_reading = reading_columns.any(column => not cell_text(row, column).is_empty())
   Target {
     line: row.line,
@@ -174,14 +182,22 @@ fn read_target_side(row: csv.Reader, star: LocalPosition, has_reading: Bool) -> 
   if star.hour_angle < 0 { :west } else { :east }
 }
 
-fn read_site_and_sidereal_time(row: csv.Reader) -> (Site, Angle) {
-  moment = read_cell(row, :time, cell => time.parse(cell))
-  site = Site {
+fn read_time(row: csv.Reader) -> Moment { read_cell(row, :time, cell => time.parse(cell)) }
+
+fn read_site(row: csv.Reader) -> Site {
+  Site {
     latitude: read_cell(row, :latitude, parse_latitude),
     longitude: read_cell(row, :longitude, cell => angle.parse(cell, :degrees)),
   }
+}
 
-  (site, site.sidereal_time(moment))
+// Returns the star's position of date.
+fn read_star(row: csv.Reader, moment: Moment) -> Position {
+  written = read_position(row, :star_ra, :star_dec)
+  match read_cell(row, :equinox, parse_equinox) {
+    :j2000 => sky.precessed(written, moment)
+    :jnow => written
+  }
 }
 
 fn read_position(row: csv.Reader, right_ascension: Column, declination: Column) -> Position {
@@ -225,4 +241,8 @@ fn parse_right_ascension(cell: Str) -> Angle? {
 
 fn parse_pier_side(cell: Str) -> PierSide? {
   if cell.is_empty() { :east } else { PierSide.from_name(cell.lower_ascii()) }
+}
+
+fn parse_equinox(cell: Str) -> Equinox? {
+  if cell.is_empty() { :jnow } else { Equinox.from_name(cell.lower_ascii()) }
 }

@@ -113,3 +113,43 @@ test "targets are refused for a wrong header or cell, but not for having no rows
     == `line 2: pier is "north", but has to be east, west or auto`
   expect target_problem("{target_header}\n{target_row},1").contains("line 2")
 }
+
+test "a JNow or blank equinox changes nothing" {
+  cell = each("JNow", "jnow", " JNOW ", "", " ")
+  expect parse("{header},Equinox\n{row},{cell}") == parse("{header}\n{row}")
+  expect parse_targets("{header},equinox\n{row},{cell}") == parse_targets("{header}\n{row}")
+}
+
+test "any other equinox is refused, with its line and column" {
+  cell = each("2000", "B1950", "J2000.0", "J 2000", "now")
+  text = "{header},equinox\n{row},J2000\n{row},{cell}"
+  message = "line 3: equinox is \"{cell}\", but has to be J2000 or JNow"
+  expect problem(text) == message and target_problem(text) == message
+}
+
+type Year = Int where 0 <= it <= 9999
+
+fn cells_of(star: Position) -> Text {
+  "{angle.in_hours(star.right_ascension)},{angle.in_degrees(star.declination)}"
+}
+
+test "a J2000 row is read as if its position of date had been written" (
+  stars: List<(Position, Year)>,
+) {
+  var j2000 = "{header},pier,equinox", of_date = "{header},pier"
+  for (star, year) in stars {
+    at = "{year.zero_pad(4)}-04-10T19:21:00+02:00"
+    precessed = sky.precessed(star, time.parse(at) else panic("that's a time"))
+    j2000.add(
+      "\n{at},51.5,0,{cells_of(star)},0.1,20.5,west,{if year % 2 == 0 { "J" } else { "j" }}2000"
+    )
+    of_date.add("\n{at},51.5,0,{cells_of(precessed)},0.1,20.5,west")
+  }
+
+  expect parse(j2000) == parse(of_date)
+  expect parse_targets(j2000) == parse_targets(of_date)
+
+  without_reading = ",,,auto"
+  expect parse_targets(j2000.replace(",0.1,20.5,west", without_reading))
+    == parse_targets(of_date.replace(",0.1,20.5,west", without_reading))
+}
