@@ -6,7 +6,7 @@ import ./angle
 import ./fit
 import ./model { Term, Terms }
 import ./rounds { Entry, Outcome, TooFew, Verdict }
-import ./sightings
+import ./sightings { Aliases }
 
 pub fn text(outcome: Outcome) -> Text {
   [summary(outcome) + warnings(outcome), term_table(outcome), residual_table(outcome)].join("\n")
@@ -83,41 +83,58 @@ fn warnings(outcome: Outcome) -> Text {
 }
 
 // A sighting may be wrong by itself. But if it's of the wrong star, that star's other sightings are
-// likely to be too, so they can't vouch for it.
+// likely to be too, so they can't vouch for it. Sightings are judged together by position of date,
+// and again with all the positions of date that their J2000 star has had.
 fn unchecked_lines(outcome: Outcome) -> List<Int> {
   // Those are the only ones, and each is there once, in order.
   claim {
     all = outcome.entries.filter(entry => entry.is_kept())
-    unchecked = all.filter(
-      entry => is_of_unchecked_star(outcome.fit, all, entry) or not can_check(outcome.fit, [entry])
-    )
+    found = sightings.find_aliases(outcome.entries.map(entry => entry.sighting))
+    unchecked = all.filter(entry => {
+      is_of_unchecked_star(outcome.fit, all, entry, Map())
+        or is_of_unchecked_star(outcome.fit, all, entry, found)
+        or not can_check(outcome.fit, [entry])
+    })
+
     result == unchecked.map(entry => entry.sighting.line)
   }
 
   kept = outcome.entries.filter(entry => entry.is_kept())
-  stars = unchecked_stars(outcome.fit, kept)
+  aliases = sightings.find_aliases(outcome.entries.map(entry => entry.sighting))
+  positions = unchecked_stars(outcome.fit, kept, Map())
+  stars = unchecked_stars(outcome.fit, kept, aliases)
   kept
-    .filter(entry => stars.has(entry.sighting.star_id()) or not can_check(outcome.fit, [entry]))
+    .filter(entry => {
+      positions.has(entry.sighting.star_id(Map()))
+        or stars.has(entry.sighting.star_id(aliases))
+        or not can_check(outcome.fit, [entry])
+    })
     .map(entry => entry.sighting.line)
 }
 
-spec fn is_of_unchecked_star(fitted: fit.Fit, kept: [Entry], entry: Entry) -> Bool {
-  star = kept.filter(other => other.sighting.star_id() == entry.sighting.star_id())
+spec fn is_of_unchecked_star(
+  fitted: fit.Fit,
+  kept: [Entry],
+  entry: Entry,
+  aliases: Aliases,
+) -> Bool {
+  star = kept.filter(other => other.sighting.star_id(aliases) == entry.sighting.star_id(aliases))
   star.size > 1 and not can_check(fitted, star)
 }
 
-fn unchecked_stars(fitted: fit.Fit, kept: [Entry]) -> Set<sightings.StarId> {
+fn unchecked_stars(fitted: fit.Fit, kept: [Entry], aliases: Aliases) -> Set<sightings.StarId> {
   claim every entry in kept {
-    result.has(entry.sighting.star_id()) == is_of_unchecked_star(fitted, kept, entry)
+    result.has(entry.sighting.star_id(aliases))
+      == is_of_unchecked_star(fitted, kept, entry, aliases)
   }
 
   var stars = Set<sightings.StarId>()
-  groups = kept.group_by(entry => entry.sighting.star_id())
+  groups = kept.group_by(entry => entry.sighting.star_id(aliases))
   prove every entry in kept {
-    groups.has(entry.sighting.star_id())
+    groups.has(entry.sighting.star_id(aliases))
       and identical(
-        groups[entry.sighting.star_id()],
-        kept.filter(other => other.sighting.star_id() == entry.sighting.star_id()),
+        groups[entry.sighting.star_id(aliases)],
+        kept.filter(other => other.sighting.star_id(aliases) == entry.sighting.star_id(aliases)),
       )
   }
 

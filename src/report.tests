@@ -1,8 +1,9 @@
+import time
 import extra/space
 import ./made_up { Night }
 import ./nights
 import ./sightings { Sighting }
-import ./sky { Air }
+import ./sky { Air, Position }
 
 test "a term is rounded to a tenth, and is never a negative zero" {
   terms: Terms = [-0.04, 12.36, -12.34, 0.0, 0.0, 0.0]
@@ -186,6 +187,64 @@ test "sightings are of one star if their positions round alike, whatever their n
 
   apart = rows[14].replace("92.10221,26.40033", each("92.1025,26.40033", "92.10221,26.4006"))
   expect unchecked_with([rows[13]], rows[1..13] + [apart[..]]) == []
+}
+
+// Fits these rows, followed by a night on the east of the pier.
+fn on_the_west(rows: [Text]) -> Outcome {
+  east = nights.wrong_twice.lines()[..13]
+  text = "{east[0]},equinox\n{rows.join("\n")}\n{east[1..].join(",\n")},"
+  rounds.settle(sightings.parse(text))
+}
+
+fn unchecked_on_the_west(rows: [Text]) -> List<Int> { unchecked_lines(on_the_west(rows)) }
+
+// The mount was centred on a star that's 6 arcminutes from this one.
+fn wrong_row(at: Str, position: Str, equinox: Str) -> Text {
+  "Wrong,{at},45,0,{position},92.05544,26.43329,west,{equinox}"
+}
+
+const in_j2000 = "06:06:44.4,+26:22:38"
+
+// Its right ascension of date rounds to 06:08:25.33 until 21:00, and to 06:08:25.40 from 21:04.
+test "a J2000 star can't vouch for itself when its position of date moves on" {
+  early = wrong_row("2027-01-06T21:00:00Z", in_j2000, "J2000")
+  late = wrong_row("2027-01-06T21:04:00Z", in_j2000, "J2000")
+  expect unchecked_on_the_west([early, late]) == [2, 3]
+
+  converted_early = wrong_row("2027-01-06T20:56:00Z", "06:08:25.33,+26:22:20", "JNow")
+  converted_late = wrong_row("2027-01-06T21:08:00Z", "06:08:25.40,+26:22:20", "JNow")
+  expect unchecked_on_the_west([converted_early, early]) == [2, 3]
+  expect unchecked_on_the_west([converted_early, late]) == []
+  expect unchecked_on_the_west([converted_early, converted_late, late, early]) == [2, 3, 4, 5]
+}
+
+test "a wrong J2000 star is thrown out or warned of, on however many nights it's centred" (
+  days: List<u8>,
+) {
+  first = time.parse("2027-01-06T21:00:00Z") else panic("that's a time")
+  sidereal_day = 86_164s
+  rows = Set.of(days).keys().first_items(8).map(day => {
+    wrong_row(time.format(first + sidereal_day * Int(day)), in_j2000, "J2000")
+  })
+
+  outcome = on_the_west(rows) catch TooFew(_) {
+    // Rule 6 lets it cost good sightings if it's centred several times, and there are none to
+    // spare.
+    expect rows.size > 1
+    return
+  }
+
+  for at in 0..rows.size { expect is_flagged(outcome, at) }
+}
+
+test "a J2000 position is warned of by its position of date too, and not if it can be checked" {
+  (south, apart) = stars_apart(0, false)
+  var made = in_one_file(south.follow(apart[0], 4, gap: 10), south.sightings())
+  j2000 = Position { right_ascension: 0, declination: 0 }
+  for edit sighting in made[..6] { sighting.j2000 = j2000 }
+  outcome = rounds.settle(made)
+  expect unchecked_stars(outcome.fit, outcome.entries, sightings.find_aliases(made)).is_empty()
+  expect unchecked_lines(outcome) == [2, 3, 4, 5]
 }
 
 test "a repeat or an outlier isn't warned of with its star's kept sightings" {

@@ -1,5 +1,6 @@
 // Reads the astronomer's sightings, or the targets to aim at, from CSV.
 import csv
+import graph
 import time
 import ./angle { Angle, Latitude }
 import ./sky { Air, Celsius, Hectopascals, LocalPosition, Position, Site }
@@ -13,10 +14,11 @@ pub data Sighting {
   name: Text,
   site: Site,
   air: Air,
-  right_ascension: Angle,  // The star's, which unlike its hour angle stays the same all night.
+  right_ascension: Angle,  // The star's, of date. Unlike its hour angle, it hardly moves all night.
   star: LocalPosition,     // The position of date, before refraction.
   mount: LocalPosition,    // Where the mount thought it pointed.
   pier: PierSide,
+  j2000: Position? = none,  // The star's, if that's how it was written.
 }
 
 pub fn Sighting.altitude(self) -> Int { @site.altitude(@star) }
@@ -26,12 +28,36 @@ pub fn Sighting.is_below_horizon(self) -> Bool { @altitude() < 0 }
 // Sightings that have the same id are of one star, whatever their names and times.
 pub data StarId { right_ascension: angle.Difference, declination: Latitude, pier: PierSide }
 
-pub fn Sighting.star_id(self) -> StarId {
-  StarId {
-    right_ascension: angle.wrap(@right_ascension),
-    declination: @star.declination,
-    pier: @pier,
+fn StarId.new(right_ascension: Angle, declination: Latitude, pier: PierSide) -> StarId {
+  StarId { right_ascension: angle.wrap(right_ascension), declination, pier }
+}
+
+// For a star that has several ids, the one that stands for each of them.
+pub type Aliases = Map<StarId, StarId>
+
+pub fn Sighting.star_id(self, aliases: Aliases) -> StarId {
+  id = StarId(@right_ascension, @star.declination, @pier)
+  aliases.get(id) else id
+}
+
+// A J2000 star's position of date creeps on, so that it can round to another arcsecond between two
+// sightings. This joins the ids that one J2000 position was given.
+pub fn find_aliases(all: [Sighting]) -> Aliases {
+  ids = all.map(sighting => sighting.star_id(Map()))
+  var stars = graph.UnionFind(), firsts = Map<StarId, Size>(), j2000_firsts = Map<StarId, Size>()
+  for at, sighting in all {
+    star = sighting.j2000 else continue
+    j2000_id = StarId(star.right_ascension, star.declination, sighting.pier)
+    _ = stars.union(at, j2000_firsts.get_or_insert(j2000_id, at))
+    _ = stars.union(at, firsts.get_or_insert(ids[at], at))
   }
+
+  var aliases = Aliases()
+  for at, first in stars.labels(all.size) {
+    if ids[at] != ids[first] { aliases[ids[at]] = ids[first] }
+  }
+
+  aliases
 }
 
 // A star to send the mount to.
@@ -139,7 +165,7 @@ fn read_sighting(row: csv.Reader) -> Sighting {
   site = read_site(row)
   sidereal_time = site.sidereal_time(moment)
   air = read_air(row)
-  star = read_star(row, moment)
+  (star, j2000) = read_star(row, moment)
   Sighting {
     line: row.line,
     name: cell_text(row, :star),
@@ -149,6 +175,7 @@ fn read_sighting(row: csv.Reader) -> Sighting {
     star: star.local(sidereal_time),
     mount: read_position(row, :mount_ra, :mount_dec).local(sidereal_time),
     pier: read_cell(row, :pier, parse_pier_side),
+    j2000,
   }
 }
 
@@ -157,7 +184,7 @@ fn read_target(row: csv.Reader) -> Target {
   site = read_site(row)
   sidereal_time = site.sidereal_time(moment)
   air = read_air(row)
-  star = read_star(row, moment)
+  (star, _) = read_star(row, moment)
   has_reading = reading_columns.any(column => not cell_text(row, column).is_empty())
   Target {
     line: row.line,
@@ -191,12 +218,12 @@ fn read_site(row: csv.Reader) -> Site {
   }
 }
 
-// Returns the star's position of date.
-fn read_star(row: csv.Reader, moment: Moment) -> Position {
+// Returns the star's position of date, and its J2000 position if that's what was written.
+fn read_star(row: csv.Reader, moment: Moment) -> (Position, Position?) {
   written = read_position(row, :star_ra, :star_dec)
   match read_cell(row, :equinox, parse_equinox) {
-    :j2000 => sky.precessed(written, moment)
-    :jnow => written
+    :j2000 => (sky.precessed(written, moment), written)
+    :jnow => (written, none)
   }
 }
 

@@ -146,10 +146,42 @@ test "a J2000 row is read as if its position of date had been written" (
     of_date.add("\n{at},51.5,0,{cells_of(precessed)},0.1,20.5,west")
   }
 
-  expect parse(j2000) == parse(of_date)
+  expect parse(j2000).map(it => Sighting { ..it, j2000: none }) == parse(of_date)
   expect parse_targets(j2000) == parse_targets(of_date)
 
   without_reading = ",,,auto"
   expect parse_targets(j2000.replace(",0.1,20.5,west", without_reading))
     == parse_targets(of_date.replace(",0.1,20.5,west", without_reading))
+}
+
+type Small = Int where 0 <= it <= 5
+
+fn sighting_of(of_date: Int, j2000: Int?, pier: PierSide) -> Sighting {
+  Sighting {
+    ..parse("{header}\n{row}")[0],
+    right_ascension: of_date * 72 * angle.degree,
+    j2000: j2000.map(it => Position { right_ascension: it * 72 * angle.degree, declination: 0 }),
+    pier,
+  }
+}
+
+// Each number is that many fifths of a turn, so 5 is 0.
+test "rows are of one star just if a chain of shared positions joins them" (
+  rows: List<(Small, Small?, PierSide)>,
+) {
+  all = rows.map(((of_date, j2000, pier)) => sighting_of(of_date, j2000, pier))
+  aliases = find_aliases(all)
+  for start, sighting in all {
+    joined = graph.reachable([start], from => {
+      (of_date, j2000, pier) = rows[from]
+      List.filled_by(rows.size, to => to).filter(to => {
+        shares_j2000 = j2000 is some(a) and rows[to].1 is some(b) and a % 5 == b % 5
+        rows[to].2 == pier and (rows[to].0 % 5 == of_date % 5 or shares_j2000)
+      })
+    })
+
+    for at, other in all {
+      expect (other.star_id(aliases) == sighting.star_id(aliases)) == joined.has(at)
+    }
+  }
 }
