@@ -32,32 +32,64 @@ fn StarId.new(right_ascension: Angle, declination: Latitude, pier: PierSide) -> 
   StarId { right_ascension: angle.wrap(right_ascension), declination, pier }
 }
 
-// For a star that has several ids, the one that stands for each of them.
+fn Sighting.id_of_date(self) -> StarId { StarId(@right_ascension, @star.declination, @pier) }
+
+fn Sighting.j2000_id(self) -> StarId? {
+  @j2000.map(star => StarId(star.right_ascension, star.declination, @pier))
+}
+
+// For each id of date that a J2000 star has had, the one that stands for them all.
 pub type Aliases = Map<StarId, StarId>
 
 pub fn Sighting.star_id(self, aliases: Aliases) -> StarId {
-  id = StarId(@right_ascension, @star.declination, @pier)
-  aliases.get(id) else id
+  aliases.get(@id_of_date()) else @id_of_date()
 }
 
 // A J2000 star's position of date creeps on, so that it can round to another arcsecond between two
 // sightings. This joins the ids that one J2000 position was given.
 pub fn find_aliases(all: [Sighting]) -> Aliases {
-  ids = all.map(sighting => sighting.star_id(Map()))
-  var stars = graph.UnionFind(), firsts = Map<StarId, Size>(), j2000_firsts = Map<StarId, Size>()
-  for at, sighting in all {
-    star = sighting.j2000 else continue
-    j2000_id = StarId(star.right_ascension, star.declination, sighting.pier)
-    _ = stars.union(at, j2000_firsts.get_or_insert(j2000_id, at))
-    _ = stars.union(at, firsts.get_or_insert(ids[at], at))
+  // However far apart their times are, a J2000 star's sightings on one side are of one star.
+  claim every a in all {
+    every b in all {
+      if a.j2000 is not none and a.j2000 == b.j2000 and a.pier == b.pier {
+        a.star_id(result) == b.star_id(result)
+      }
+    }
   }
 
+  // Without J2000 positions, no star has a second id.
+  claim if every sighting in all { sighting.j2000 is none } { result.is_empty() }
+
+  var stars = graph.UnionFind(), firsts = Map<StarId, Size>(), j2000_firsts = Map<StarId, Size>()
+  for at, sighting in all {
+    invariant firsts.is_empty() or any done in 0..at { all[done].j2000 is not none }
+    invariant every done in 0..at {
+      if all[done].j2000_id() is some(id) {
+        is_joined(stars, done, j2000_firsts.get(id))
+          and is_joined(stars, done, firsts.get(all[done].id_of_date()))
+      }
+    }
+
+    j2000_id = sighting.j2000_id() else continue
+    _ = stars.union(at, j2000_firsts.get_or_insert(j2000_id, at))
+    _ = stars.union(at, firsts.get_or_insert(sighting.id_of_date(), at))
+  }
+
+  roots = stars.labels(all.size)
   var aliases = Aliases()
-  for at, first in stars.labels(all.size) {
-    if ids[at] != ids[first] { aliases[ids[at]] = ids[first] }
+  for id, first in firsts {
+    invariant every done, at in firsts {
+      if not _rest.has(done) { aliases.get(done) == all[roots[at]].id_of_date() }
+    }
+
+    aliases[id] = all[roots[first]].id_of_date()
   }
 
   aliases
+}
+
+spec fn is_joined(stars: graph.UnionFind, at: Int, other: Size?) -> Bool {
+  other is some(first) and stars.smallest_in_set(at) == stars.smallest_in_set(first)
 }
 
 // A star to send the mount to.
@@ -161,6 +193,16 @@ fn check_header(names: [Text], excused: [Column]) {
 }
 
 fn read_sighting(row: csv.Reader) -> Sighting {
+  // The star is for the row's own time, and the mount's reading is never precessed.
+  claim if succeeds {
+    (of_date, written) = read_star(row, read_time(row))
+    now = result.site.sidereal_time(read_time(row))
+    result.star == of_date.local(now)
+      and result.right_ascension == of_date.right_ascension
+      and result.j2000 == written
+      and result.mount == read_position(row, :mount_ra, :mount_dec).local(now)
+  }
+
   moment = read_time(row)
   site = read_site(row)
   sidereal_time = site.sidereal_time(moment)
@@ -180,6 +222,12 @@ fn read_sighting(row: csv.Reader) -> Sighting {
 }
 
 fn read_target(row: csv.Reader) -> Target {
+  // The same holds for a target.
+  claim if succeeds { result.star == read_star(row, read_time(row)).0 }
+  claim if succeeds and result.reading is some(reading) {
+    reading == read_position(row, :mount_ra, :mount_dec)
+  }
+
   moment = read_time(row)
   site = read_site(row)
   sidereal_time = site.sidereal_time(moment)
@@ -220,6 +268,17 @@ fn read_site(row: csv.Reader) -> Site {
 
 // Returns the star's position of date, and its J2000 position if that's what was written.
 fn read_star(row: csv.Reader, moment: Moment) -> (Position, Position?) {
+  // Only J2000 is precessed, only JNow or a blank is left as it is, and anything else is refused.
+  claim if succeeds {
+    position = read_position(row, :star_ra, :star_dec)
+    cell = cell_text(row, :equinox).lower_ascii()
+    if cell == "j2000" {
+      result.0 == sky.precessed(position, moment) and result.1 == position
+    } else {
+      (cell == "jnow" or cell.is_empty()) and result.0 == position and result.1 is none
+    }
+  }
+
   written = read_position(row, :star_ra, :star_dec)
   match read_cell(row, :equinox, parse_equinox) {
     :j2000 => (sky.precessed(written, moment), written)
