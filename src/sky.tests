@@ -73,7 +73,7 @@ test "nothing has moved at the start of 2000" (star: Position) {
 // From the year 0 to the year 9999, which are the times that can be read.
 type UnixSeconds = Int where -62_167_219_200 <= it <= 253_402_300_799
 
-// Follows the steps in README.md, and rounds nothing.
+// Makes the three turns one at a time, and rounds nothing.
 fn plainly_precessed(star: Position, unix_seconds: Int) -> Vec3<F64> {
   t = (F64(unix_seconds) / 86_400.0 - 10_957.5) / 36_525.0
   zeta = ((0.017998 * t + 0.30188) * t + 2306.2181) * t / 3600.0
