@@ -86,3 +86,58 @@ README.md, NOTES.md or the ticket allows each of these, but each could hurt. All
    sightings that was saved as UTF-16. Neither is recognized as holding sightings.
 5. **A model file that's cut short in its last line is used.** With `ME=-421.2` cut to `ME=-42`, the
    example's M42 is aimed 346" away in declination.
+
+## 2027-01-07, a second look
+One small new bug, against rule 4. The code hasn't changed since the review above, so its two bugs are
+still open, and they're worse than this one.
+
+**Tried,** on the built program, against a separate model written from README.md:
+- 80,000 nights with no wrong star: periodic error, a tube that sags, backlash, coarse readings, a
+  polar axis up to 30 degrees out, and good stars that are centred many times. On 500 nights, the
+  terms, uncertainties and residuals matched a separate least-squares fit to the last digit printed.
+- 18,000 nights with one mistyped row, such as a lost sign, the wrong side or a stale reading. That row
+  got one night refused, and on no other did it cost a good sighting or spoil the model.
+- 4,000 models and 4,000 nights on exact edges, such as poles and quarter turns. There was no panic,
+  and no wrong position or verdict for a target. README.md's first-order limit held at 300,000 points.
+- 50,000 sightings with wild errors, which took up to 5 s, or 21 s to refuse if all were nonsense.
+- Closed streams, pipes, the program piped into itself, and saving a model while it's being read.
+
+### Bug 3: a sighting counts twice if its longitude is written both ways
+Longitudes of -2.59 and 357.41 are the same site, and both are accepted. This gives six of the
+example's sightings, once with each, as when two programs' logs of one night are joined:
+
+    six() { sed -n '4p;8p;11p;13,14p;16p' examples/sightings.csv; }
+    (head -n 1 examples/sightings.csv; six; six | sed s/-2.59/357.41/) | tmp/main - --out mount.model
+
+- **Right:** lines 8 to 13 repeat lines 2 to 7, so the fit is refused and no file is written. That's
+  what happens without the last `sed`. Rule 4 allows no model from fewer than 12 different sightings,
+  and README.md says that a sighting that's in the file more than once counts once.
+- **Seen:** `Kept 12 of 12 sightings`, the exit code is 0, and the model is saved. Only Rigel's two
+  lines are warned of. Longitudes of 0 and 360 are counted twice too.
+- The whole example, doubled that way, keeps 36 sightings where there are 18, and its uncertainties
+  are a third too small: IH's is 1.5, and should be 2.2.
+- README.md lists "no model is given from fewer than 12 different sightings" as proved.
+
+### More gaps for the owner to decide
+The documents allow each of these too.
+
+6. **Good sightings are lost far more often than README.md's odds, if errors aren't even noise.** With
+   20" of periodic error in hour angle and 2" of noise, 118 of 1,000 good nights of 12 sightings were
+   refused. Of nights of 15, 109 lost a sighting, and of 20, 38 did. README.md has 1 in 300, 1 in 600
+   and under 1 in 5,000, which is about what I saw with even noise.
+7. **The only sighting on one side can be thrown out though it's good, with no warning.** Take 19 stars
+   on the east and one on the west, with 3" of noise and a tube that sags by 120" at the horizon. That
+   happened on 150 of 1,000 nights, and left the model up to 600" off. Where the sighting was kept, the
+   worst was 280". Mending bugs 1 and 2 may not cover this, since no star is wrong.
+8. **Centring a good star many times costs other good stars.** Take 14 stars that the model misses by
+   about 10", with centring that repeats to 2". If one is centred 8 times, 133 of 1,000 nights lose a
+   good sighting, and if 14 times, 576 do. If each is centred once, 1 does.
+9. **Swapping `east` and `west` throughout brings no complaint.** That's what writing the star's side of
+   the sky for `pier` does. The example then fits with the same RMS of 8.6, but `auto` aims M42 475"
+   away in declination.
+10. **Other slips in a whole column pass too.** The example exits with 0 and no warning if its times are
+    marked `+01:00`, or if its pressure is 29.83, in inches. Each moves the model by about 100". A target
+    whose `star_ra` is in decimal hours, such as 5.6103 for M42, is `aimed` over five hours away.
+11. **`--out` can replace the very sightings that are being fitted,** if they're compressed or have no
+    header. `zcat night.csv.gz | tmp/main - --out night.csv.gz` exits with 0, and they're gone. README.md
+    says that a file of sightings is never replaced. This is gap 4 with other files.
