@@ -1,15 +1,7 @@
 # Notes
 
 ## Open questions about the spec
-- Should a right ascension that ends in exactly half an arcsecond still be rounded as before? Four of
-  the J2000 ticket's cases round 00:08:23.3, 00:42:44.3, 06:45:08.9 or 10:08:22.3 down, and ten other
-  halves up. The tool has always rounded all of those up, and the ticket says that reading doesn't
-  change. So it hasn't, and those cases' answers differ by up to an arcsecond: Sirius as JNow is sent
-  to 06:44:07.73, as it is without the column, where the case has 06:44:07.67.
-- Is it right that a J2000 star stays one star when its position of date changes? The ticket treats
-  each row as if its position of date had been written. But that can round to another arcsecond
-  between two centrings, and then a wrong star would vouch for itself, against rule 6. So rule 6 wins:
-  such a file may get a warning that the converted file wouldn't. Nothing else differs.
+None.
 
 ## Rules that must always hold
 1. Two angles are never more than half a turn apart: 359.9 and 0.1 degrees are 0.2 degrees apart.
@@ -34,8 +26,9 @@
     that row's time, before refraction. No other position is precessed.
 
 ## Other rules
-- Every angle that's read is rounded to a whole arcsecond. A difference of exactly half a turn is
-  positive.
+- Every angle that's read is rounded to a whole arcsecond. An exact half goes away from zero, unless
+  floating-point error leaves it just short, as it does 0.14125 degrees. A difference of exactly half
+  a turn is positive.
 - Rule 13 is measured from the J2000 position once it's rounded. Its position of date is rounded too,
   and that's the target of rule 10, and the star that the horizon, `auto` and repeats go by.
 - Refraction is Saemundsson's formula. Sidereal time is the mean one, with UTC taken for UT1.

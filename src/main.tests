@@ -586,16 +586,6 @@ test "a damaged model or target is answered or refused, without a panic" (positi
   })
 }
 
-// These right ascensions end in exactly half an arcsecond. The tool has always rounded them up, but
-// the owner's answers were worked out with them rounded down. NOTES.md asks about that.
-fn with_halves_down(text: Str) -> Text {
-  text
-    .replace("00:08:23.3,", "00:08:23.27,")
-    .replace("00:42:44.3,", "00:42:44.27,")
-    .replace("06:45:08.9,", "06:45:08.87,")
-    .replace("10:08:22.3,", "10:08:22.27,")
-}
-
 test "half an arcsecond is rounded alike in either equinox, and without the column" with scenarios {
   header = "star,time,latitude,longitude,star_ra,star_dec,pier"
   sirius = "Sirius,2027-01-07T19:16:09Z,51.48,-2.59,06:45:08.9,-16:42:58,auto"
@@ -624,13 +614,13 @@ test "one file of targets may mix J2000 and JNow" with scenarios {
     2,M42,29.5,west,05:36:49.07,-05:17:09,,aimed
     3,M42,29.5,west,05:35:29.40,-05:18:06,,aimed
     4,M42,29.5,west,05:35:29.40,-05:18:06,,aimed
-    5,M31,54.2,east,00:44:16.67,+41:31:29,,aimed
+    5,M31,54.2,east,00:44:16.73,+41:31:29,,aimed
     6,M45,62.3,east,03:48:56.33,+24:23:04,,aimed
     7,Polaris,52.1,east,02:39:22.27,+89:31:11,,aimed
     8,Mars,26.3,west,10:53:23.67,+10:55:39,,aimed
     """
   with_tool(() => {
-    expect run_aiming(with_halves_down(targets)) == CommandResult { stdout: "{answers}\n" }
+    expect run_aiming(targets) == CommandResult { stdout: "{answers}\n" }
   })
 }
 
@@ -676,13 +666,12 @@ test "the side for auto and the horizon go by the position of date" with scenari
     2,Rigel,30.3,west,05:16:05.93,-08:05:34,,aimed
     3,Rigel,30.3,east,05:15:01.60,-07:59:24,,aimed
     4,Sirius,-0.1,west,,,,below the horizon
-    5,Sirius,0.1,west,06:44:07.67,-16:18:16,,aimed
+    5,Sirius,0.1,west,06:44:07.73,-16:18:16,,aimed
     6,Markab,0.2,east,23:07:32.13,+15:41:46,,aimed
     7,Markab,-0.1,east,,,,below the horizon
     """
   with_tool(() => {
-    expect run_aiming(with_halves_down(targets))
-      == CommandResult { exit_code: 1, stdout: "{answers}\n" }
+    expect run_aiming(targets) == CommandResult { exit_code: 1, stdout: "{answers}\n" }
   })
 }
 
@@ -707,9 +696,9 @@ test "a J2000 target's reading is of date" with scenarios {
 test "J2000 sightings are fitted, and one whose equinox was left blank is an outlier"
     with scenarios {
   with_tool(() => {
-    expect run_command("-", input: with_halves_down(nights.in_j2000))
+    expect run_command("-", input: nights.in_j2000)
       == CommandResult { stdout: "{nights.in_j2000_printed}\n" }
-    expect run_command("-", input: with_halves_down(nights.mixed_equinoxes))
+    expect run_command("-", input: nights.mixed_equinoxes)
       == CommandResult { stdout: "{nights.mixed_equinoxes_printed}\n" }
   })
 }

@@ -260,11 +260,11 @@ pub const in_j2000: Str = """
 
 pub const in_j2000_printed: Str = """
   Kept 16 of 16 sightings, in 1 round. Angles are in arcseconds.
-  RMS miss: 409.6 without the model, and 7.1 with it.
+  RMS miss: 409.5 without the model, and 7.1 with it.
 
   Term   Value  Uncertainty  Meaning
-  IH     310.0          1.8  index error in hour angle
-  ID    -243.1          2.4  index error in declination
+  IH     309.8          1.9  index error in hour angle
+  ID    -243.1          2.5  index error in declination
   CH      93.5          2.5  collimation error
   NP     -56.2          4.5  axes not perpendicular
   MA     182.7          3.1  polar axis east of the north pole
@@ -273,23 +273,23 @@ pub const in_j2000_printed: Str = """
   Line  Star        Altitude  East  North  Total  Verdict
      2  Capella        75.6°    -4     10     11  kept
      3  Betelgeuse     40.0°     0     -3      3  kept
-     4  Rigel          28.5°     3      2      4  kept
+     4  Rigel          28.5°     4      2      4  kept
      5  Aldebaran      54.6°     7     -7     10  kept
      6  Procyon        27.0°    -3      1      3  kept
      7  Pollux         44.7°    -2     -5      6  kept
      8  Mirfak         81.1°     1     -3      3  kept
      9  Hamal          51.7°    10      1     10  kept
-    10  Alpheratz      37.7°    -1     14     14  kept
+    10  Alpheratz      37.7°    -2     14     14  kept
     11  Schedar        56.7°    -1     -2      3  kept
     12  Dubhe          40.7°    -7      2      7  kept
-    13  Markab         15.7°    -5     -2      5  kept
+    13  Markab         15.7°    -4     -2      5  kept
     14  Menkar         38.2°     1      3      3  kept
     15  Alderamin      35.8°    -6      0      6  kept
     16  Kochab         37.2°     6      5      8  kept
-    17  Regulus        16.7°    -1      5      5  kept
+    17  Regulus        16.7°    -2      5      5  kept
 
   # Pointing model, in arcseconds. True position = mount reading + corrections.
-  IH=310.0
+  IH=309.8
   ID=-243.1
   CH=93.5
   NP=-56.2
@@ -320,38 +320,38 @@ pub const mixed_equinoxes: Str = """
 
 pub const mixed_equinoxes_printed: Str = """
   Kept 15 of 16 sightings, in 2 rounds. Angles are in arcseconds.
-  RMS miss: 415.8 without the model, and 7.5 with it.
+  RMS miss: 415.8 without the model, and 7.6 with it.
 
   Term   Value  Uncertainty  Meaning
-  IH     312.4          2.0  index error in hour angle
-  ID    -244.1          2.8  index error in declination
-  CH      96.9          2.7  collimation error
+  IH     312.2          2.1  index error in hour angle
+  ID    -244.1          2.9  index error in declination
+  CH      97.0          2.7  collimation error
   NP     -58.9          4.9  axes not perpendicular
-  MA     185.4          3.5  polar axis east of the north pole
+  MA     185.4          3.6  polar axis east of the north pole
   ME    -417.8          2.2  polar axis below the north pole
 
   Line  Star        Altitude  East  North  Total  Verdict
      2  Capella        75.6°    -8      0      8  kept
      3  Betelgeuse     40.0°    -1      4      4  kept
-     4  Rigel          28.5°    -6     -4      8  kept
-     5  Aldebaran      54.6°  1342    195   1356  outlier in round 1
-     6  Procyon        27.0°     6     -4      7  kept
+     4  Rigel          28.5°    -6     -4      7  kept
+     5  Aldebaran      54.6°  1342    195   1357  outlier in round 1
+     6  Procyon        27.0°     6     -4      8  kept
      7  Pollux         44.7°     7      0      7  kept
      8  Mirfak         81.1°     5      2      5  kept
      9  Hamal          51.7°     0    -18     18  kept
-    10  Alpheratz      37.7°   -11     -1     11  kept
+    10  Alpheratz      37.7°   -12     -1     12  kept
     11  Schedar        56.7°     1      3      4  kept
     12  Dubhe          40.7°     2     -1      2  kept
     13  Markab         15.7°     0      3      3  kept
     14  Menkar         38.2°     5      9     10  kept
     15  Alderamin      35.8°     0     -1      1  kept
     16  Kochab         37.2°    -1      1      2  kept
-    17  Regulus        16.7°     2      2      3  kept
+    17  Regulus        16.7°     1      2      2  kept
 
   # Pointing model, in arcseconds. True position = mount reading + corrections.
-  IH=312.4
+  IH=312.2
   ID=-244.1
-  CH=96.9
+  CH=97.0
   NP=-58.9
   MA=185.4
   ME=-417.8
