@@ -101,6 +101,33 @@ test "a star that's sighted twice isn't warned of if the others can check it" wi
   })
 }
 
+test "a side of the pier that's all thrown out is warned of" with scenarios {
+  with_tool(() => {
+    expect run_command(
+      each("-", "- --allow-poor"),
+      input: "{nights.east_only}\n{nights.wrong_sirius_rows}",
+    ) == CommandResult { stdout: "{nights.wrong_sirius_printed}\n" }
+  })
+}
+
+test "a lost side is warned of when the model is saved too" with scenarios {
+  edited = "# Edited by hand.\r\n\r\nME = -400\r\nMA=170\r\nNP=-50\r\nCH=90\r\nID=-240\r\nIH=+300"
+  with_tool(() => {
+    write_file("mount.model", edited)
+    expect run_command("- -o mount.model", input: "{nights.east_only}\n{nights.wrong_castor_rows}")
+      == CommandResult { stdout: "{nights.wrong_castor_report}\n" }
+    expect read_file("mount.model")
+      == "{example_model.lines()[0]}\nIH=144.5\nID=-243.4\nCH=285.4\nNP=-173.6\nMA=183.3\nME=-423.7\n"
+  })
+}
+
+test "a fork mount gets no warning, even with a west row that's below the horizon" with scenarios {
+  with_tool(() => {
+    expect run_command("-", input: nights.fork)
+      == CommandResult { stdout: "{nights.fork_printed}\n" }
+  })
+}
+
 test "input that can't be read exits with 2" with scenarios {
   with_tool(() => {
     expect run_command("missing") == failure(2, `"missing": no such file or folder`)

@@ -356,3 +356,165 @@ pub const mixed_equinoxes_printed: Str = """
   MA=185.4
   ME=-417.8
   """
+
+// These are all good, and all on the east of the pier.
+pub const east_only: Str = """
+  star,time,latitude,longitude,star_ra,star_dec,mount_ra,mount_dec,pier
+  Mirach,2027-01-06T21:00:00Z,51.5,0,17.81,35.76,17.8389,35.8891,east
+  Almach,2027-01-06T21:02:00Z,51.5,0,31.39,42.46,31.4004,42.6051,east
+  Scheat,2027-01-06T21:04:00Z,51.5,0,346.27,28.23,346.3270,28.2998,east
+  Hamal,2027-01-06T21:06:00Z,51.5,0,32.17,23.59,32.2375,23.7451,east
+  Caph,2027-01-06T21:08:00Z,51.5,0,2.66,59.3,2.5698,59.3855,east
+  Alpheratz,2027-01-06T21:10:00Z,51.5,0,2.45,29.24,2.5019,29.3319,east
+  Mirfak,2027-01-06T21:12:00Z,51.5,0,51.57,49.96,51.5927,50.1335,east
+  Markab,2027-01-06T21:14:00Z,51.5,0,346.52,15.35,346.6267,15.4289,east
+  Sheratan,2027-01-06T21:16:00Z,51.5,0,29.03,20.94,29.1027,21.0798,east
+  Schedar,2027-01-06T21:18:00Z,51.5,0,10.5,56.69,10.4428,56.7827,east
+  Deneb,2027-01-06T21:20:00Z,51.5,0,310.59,45.38,310.6472,45.3843,east
+  Ruchbah,2027-01-06T21:22:00Z,51.5,0,21.9,60.38,21.8285,60.4946,east
+  Algol,2027-01-06T21:24:00Z,51.5,0,47.48,41.06,47.5134,41.2256,east
+  """
+
+// Castor and Alhena are good. Both readings of Sirius are 10 arcminutes off.
+pub const wrong_sirius_rows: Str = """
+  Castor,2027-01-06T21:26:00Z,51.5,0,114.07,31.83,114.1485,31.8900,west
+  Alhena,2027-01-06T21:28:00Z,51.5,0,99.82,16.37,99.8745,16.4410,west
+  Sirius,2027-01-06T21:30:00Z,51.5,0,101.57,-16.75,101.4270,-16.6761,west
+  Sirius,2027-01-06T21:32:00Z,51.5,0,101.57,-16.75,101.4311,-16.6766,west
+  """
+
+pub const wrong_sirius_printed: Str = """
+  Kept 13 of 17 sightings, in 2 rounds. Angles are in arcseconds.
+  RMS miss: 433.7 without the model, and 12.5 with it.
+
+  Warning: every sighting on the west of the pier was thrown out. Take more there before you load the model.
+
+  Term   Value  Uncertainty  Meaning
+  IH     144.5         80.6  index error in hour angle
+  ID    -243.4          8.7  index error in declination
+  CH     285.4        100.2  collimation error
+  NP    -173.6         65.6  axes not perpendicular
+  MA     183.3          8.6  polar axis east of the north pole
+  ME    -423.7          7.3  polar axis below the north pole
+
+  Line  Star       Altitude  East  North  Total  Verdict
+     2  Mirach        55.5°     0     13     13  kept
+     3  Almach        67.6°   -17     -8     19  kept
+     4  Scheat        30.2°    -7      8     11  kept
+     5  Hamal         53.6°     0      5      5  kept
+     6  Caph          56.0°   -21      7     22  kept
+     7  Alpheratz     40.0°     9     -6     11  kept
+     8  Mirfak        81.9°     7      6     10  kept
+     9  Markab        19.3°     1      3      3  kept
+    10  Sheratan      48.5°    -1    -19     19  kept
+    11  Schedar       58.1°     9     -9     13  kept
+    12  Deneb         21.6°     5     -1      5  kept
+    13  Ruchbah       64.0°    10     -1     10  kept
+    14  Algol         72.9°     4      3      5  kept
+    15  Castor        51.1°   251      0    251  outlier in round 1
+    16  Alhena        46.8°   294     -7    294  outlier in round 1
+    17  Sirius        16.0°  -203   -140    246  outlier in round 1
+    18  Sirius        16.1°  -191   -141    237  outlier in round 1
+
+  # Pointing model, in arcseconds. True position = mount reading + corrections.
+  IH=144.5
+  ID=-243.4
+  CH=285.4
+  NP=-173.6
+  MA=183.3
+  ME=-423.7
+  """
+
+// Sirius is good, and Castor is 10 arcminutes off.
+pub const wrong_castor_rows: Str = """
+  Sirius,2027-01-06T21:26:00Z,51.5,0,101.57,-16.75,101.5909,-16.6366,west
+  Castor,2027-01-06T21:28:00Z,51.5,0,114.07,31.83,113.9555,31.8490,west
+  """
+
+pub const wrong_castor_report: Str = """
+  Kept 13 of 15 sightings, in 2 rounds. Angles are in arcseconds.
+  RMS miss: 433.7 without the model, and 12.5 with it.
+
+  Warning: every sighting on the west of the pier was thrown out. Take more there before you load the model.
+
+  Term   Value  Uncertainty  Meaning
+  IH     144.5         80.6  index error in hour angle
+  ID    -243.4          8.7  index error in declination
+  CH     285.4        100.2  collimation error
+  NP    -173.6         65.6  axes not perpendicular
+  MA     183.3          8.6  polar axis east of the north pole
+  ME    -423.7          7.3  polar axis below the north pole
+
+  Line  Star       Altitude  East  North  Total  Verdict
+     2  Mirach        55.5°     0     13     13  kept
+     3  Almach        67.6°   -17     -8     19  kept
+     4  Scheat        30.2°    -7      8     11  kept
+     5  Hamal         53.6°     0      5      5  kept
+     6  Caph          56.0°   -21      7     22  kept
+     7  Alpheratz     40.0°     9     -6     11  kept
+     8  Mirfak        81.9°     7      6     10  kept
+     9  Markab        19.3°     1      3      3  kept
+    10  Sheratan      48.5°    -1    -19     19  kept
+    11  Schedar       58.1°     9     -9     13  kept
+    12  Deneb         21.6°     5     -1      5  kept
+    13  Ruchbah       64.0°    10     -1     10  kept
+    14  Algol         72.9°     4      3      5  kept
+    15  Sirius        15.6°   368      0    368  outlier in round 1
+    16  Castor        51.4°  -337   -149    369  outlier in round 1
+  """
+
+// A mount that never flips. Its one row on the west is of a star that hadn't risen.
+pub const fork: Str = """
+  star,time,latitude,longitude,star_ra,star_dec,mount_ra,mount_dec,pier
+  Capella,2027-01-06T21:00:00Z,51.5,0,79.67,46.02,79.7592,46.2162,
+  Betelgeuse,2027-01-06T21:02:00Z,51.5,0,89.15,7.41,89.2495,7.6224,
+  Rigel,2027-01-06T21:04:00Z,51.5,0,78.95,-8.17,79.0584,-7.9462,
+  Sirius,2027-01-06T21:06:00Z,51.5,0,101.57,-16.75,101.6490,-16.5022,
+  Procyon,2027-01-06T21:08:00Z,51.5,0,115.18,5.15,115.2746,5.3540,
+  Pollux,2027-01-06T21:10:00Z,51.5,0,116.75,27.96,116.8726,28.1489,
+  Dubhe,2027-01-06T21:12:00Z,51.5,0,166.35,61.6,166.6570,61.7049,
+  Kochab,2027-01-06T21:14:00Z,51.5,0,222.68,74.04,223.0965,74.0440,
+  Regulus,2027-01-06T21:16:00Z,51.5,0,152.45,11.83,152.5283,12.0130,
+  Hamal,2027-01-06T21:18:00Z,51.5,0,32.17,23.59,32.2367,23.7358,
+  Schedar,2027-01-06T21:20:00Z,51.5,0,10.5,56.69,10.4357,56.7865,
+  Markab,2027-01-06T21:22:00Z,51.5,0,346.52,15.35,346.6251,15.4219,
+  Alderamin,2027-01-06T21:24:00Z,51.5,0,319.8,62.7,319.7612,62.6978,
+  Antares,2027-01-06T21:30:00Z,51.5,0,247.78,-26.49,247.8025,-26.6725,west
+  """
+
+pub const fork_printed: Str = """
+  Kept 13 of 14 sightings, in 1 round. Angles are in arcseconds.
+  RMS miss: 628.0 without the model, and 8.9 with it.
+
+  Term   Value  Uncertainty  Meaning
+  IH     278.1         19.1  index error in hour angle
+  ID    -240.2          2.3  index error in declination
+  CH     115.9         19.4  collimation error
+  NP     -67.9         11.5  axes not perpendicular
+  MA     180.6          2.6  polar axis east of the north pole
+  ME    -417.5          2.8  polar axis below the north pole
+
+  Line  Star        Altitude  East  North  Total  Verdict
+     2  Capella        76.7°     3      5      6  kept
+     3  Betelgeuse     40.5°    -5      5      7  kept
+     4  Rigel          28.6°     1      5      6  kept
+     5  Sirius         13.8°     1     -6      6  kept
+     6  Procyon        26.9°    -2     -5      5  kept
+     7  Pollux         44.2°    -3     -1      3  kept
+     8  Dubhe          38.8°     3      2      4  kept
+     9  Kochab         36.4°    -1     15     15  kept
+    10  Regulus        10.9°     7    -13     15  kept
+    11  Hamal          52.1°     3     -3      4  kept
+    12  Schedar        57.8°    -2     12     12  kept
+    13  Markab         18.0°    -3    -15     15  kept
+    14  Alderamin      37.6°    -1     -3      3  kept
+    15  Antares       -65.0°     -      -      -  below the horizon
+
+  # Pointing model, in arcseconds. True position = mount reading + corrections.
+  IH=278.1
+  ID=-240.2
+  CH=115.9
+  NP=-67.9
+  MA=180.6
+  ME=-417.5
+  """
