@@ -6,13 +6,25 @@ import ./angle
 import ./fit
 import ./model { Term, Terms }
 import ./rounds { Entry, Outcome, TooFew, Verdict }
-import ./sightings { Aliases }
+import ./sightings { Aliases, PierSide }
 
 pub fn text(outcome: Outcome) -> Text {
+  // If sightings on a side of the pier were thrown out, the model rests on others from that side,
+  // or else the report says that it doesn't.
+  claim every entry in outcome.entries {
+    if entry.verdict is :outlier(_) {
+      side = entry.sighting.pier
+      (any other in outcome.entries { other.verdict is :kept and other.sighting.pier == side })
+        or result.contains(lost_side_warning(side))
+    }
+  }
+
   [summary(outcome) + warnings(outcome), term_table(outcome), residual_table(outcome)].join("\n")
 }
 
 pub fn with_model_file(outcome: Outcome) -> Text {
+  claim result.starts_with(text(outcome))
+
   "{text(outcome)}\n{model_file(outcome.fit.terms)}"
 }
 
@@ -80,6 +92,11 @@ fn warnings(outcome: Outcome) -> Text {
 
   if lines.is_empty() { return "" }
   "\n{lines}A wrong star there could spoil the model. Take more nearby, on that side of the pier.\n"
+}
+
+fn lost_side_warning(side: PierSide) -> Text {
+  "Warning: every sighting on the {side.name} of the pier was thrown out. "
+    + "Take more there before you load the model."
 }
 
 // A sighting may be wrong by itself. But if it's of the wrong star, that star's other sightings are

@@ -272,6 +272,43 @@ test "a long night from all over the sky has no warning" {
   expect warnings(rounds.settle(made)) == ""
 }
 
+type Mishap = no_mishap | wrong_star | pasted_twice | not_risen
+
+// Returns sightings from one side of the pier, one for each mishap, and 16 good ones from the
+// other.
+fn lopsided_night(seed: u64, side: PierSide, mishaps: [Mishap]) -> List<Sighting> {
+  all = Night { seed, count: 100, noise: 10.0 }.sightings()
+  var few = List<Sighting>()
+  for at, mishap in mishaps {
+    var sighting = all.filter(it => it.pier == side)[at]
+    if mishap == :not_risen { sighting.star.declination = -80 * angle.degree }
+    if mishap == :wrong_star {
+      mistake(edit sighting, 0, if at % 2 == 0 { 3600 } else { -3600 })
+    }
+
+    if mishap == :pasted_twice { few.push(sighting) }
+    few.push(sighting)
+  }
+
+  in_one_file(few, all.filter(it => it.pier != side)[..16])
+}
+
+test "a side is warned of just if the report shows an outlier there, and nothing kept" (
+  seed: u64,
+  side: PierSide,
+  mishaps: List<Mishap>,
+) {
+  made = lopsided_night(seed, side, mishaps.first_items(4))
+  printed = text(rounds.settle(made))
+  rows = printed.lines().last_items(made.size)[..made.size - 16]
+  is_lost = rows.any(row => row.contains("outlier")) and not rows.any(row => row.ends_with("kept"))
+  expect printed.count("was thrown out") == if is_lost { 1 } else { 0 }
+  expect printed.contains(
+    "\n\nWarning: every sighting on the {side.name} of the pier was thrown out. "
+      + "Take more there before you load the model.\n\nTerm "
+  ) == is_lost
+}
+
 // Returns the two figures in the report's second line: without the model, and with it.
 fn rms_figures(outcome: Outcome) -> List<F64> {
   text(outcome).lines()[1].words().filter_map(word => word.to_float())
