@@ -9,10 +9,10 @@ None.
 3. A sighting that was thrown out never comes back, so there are no more rounds than sightings.
 4. I never get a model from fewer than 12 different sightings.
 5. The terms are the least-squares fit of just the sightings that are shown as kept, after refraction.
-6. A wrong star doesn't spoil my model without a warning, and doesn't take my good sightings with it.
-   A star that the other stars can't check is warned of, however many times I centre it.
-   One that's centred several times may cost me good sightings, so long as it's warned of or the fit
-   is refused.
+6. A wrong star doesn't spoil my model without a warning, though even centred once it may cost me
+   good sightings. A star that the other stars can't check is warned of, however many times I centre
+   it. If all my sightings on one side of the pier are thrown out, I never get a model without a
+   warning.
 7. The model file holds the terms that were printed. It never replaces my sightings, and a refused
    fit leaves my old model as it was.
 8. Unless I allow it, a poor fit is never printed or saved, and my old model stays.

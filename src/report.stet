@@ -84,7 +84,17 @@ fn is_over(figure: F64, limit: F64) -> Bool {
   not (figure.to_fixed(1).to_float() is some(printed) and printed <= limit)
 }
 
+// Each comes after a blank line.
 fn warnings(outcome: Outcome) -> Text {
+  var all = unchecked_warning(outcome)
+  for side in PierSide.all {
+    if is_lost(outcome.entries, side) { all.add("\n{lost_side_warning(side)}\n") }
+  }
+
+  all
+}
+
+fn unchecked_warning(outcome: Outcome) -> Text {
   var lines = ""
   for line in unchecked_lines(outcome) {
     lines.add("Warning: the other sightings can't check line {line}.\n")
@@ -92,6 +102,12 @@ fn warnings(outcome: Outcome) -> Text {
 
   if lines.is_empty() { return "" }
   "\n{lines}A wrong star there could spoil the model. Take more nearby, on that side of the pier.\n"
+}
+
+// Whether a side has an outlier and no kept sighting.
+fn is_lost(entries: [Entry], side: PierSide) -> Bool {
+  entries.any(entry => entry.sighting.pier == side and entry.verdict is :outlier(_))
+    and not entries.any(entry => entry.sighting.pier == side and entry.is_kept())
 }
 
 fn lost_side_warning(side: PierSide) -> Text {
