@@ -339,6 +339,34 @@ test "no file of sightings is replaced, whichever sightings are fitted" (
   })
 }
 
+fn not_replaced(name: Str) -> CommandResult {
+  failure(
+    2,
+    "--out would replace \"{name}\", which isn't a model: remove it or choose another name",
+  )
+}
+
+test "--out doesn't replace targets, which can still be aimed at" with scenarios {
+  with_tool(() => {
+    write_file("targets.csv", example_targets)
+    write_file("mount.model", example_model)
+    expect run_command("night.csv --out targets.csv") == not_replaced("targets.csv")
+    expect run_command("targets.csv --aim mount.model") == CommandResult { stdout: example_aimed }
+  })
+}
+
+test "--out doesn't replace sightings that are compressed, in UTF-16 or without a header"
+    with scenarios {
+  compressed: List<u8> = [0x1f, 0x8b, 8, 0, 0, 0, 0, 0, 0, 3, 3, 0, 0, 0, 0, 0, 0, 0, 0, 0]
+  in_utf16 = concat([[0xff, 0xfe], example.bytes.flat_map(byte => [byte, 0].list())])
+  contents = each(compressed, in_utf16, example.lines()[1..].join("\n").into_bytes())
+  with_tool(() => {
+    write_file("other", contents)
+    expect run_command("- --out other", input: example) == not_replaced("other")
+    expect scenarios.read_file_bytes("other") == contents
+  })
+}
+
 test "a model that can't be saved exits with 3" with scenarios {
   with_tool(() => {
     expect run_command("night.csv --out nowhere/new.model")

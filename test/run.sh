@@ -45,6 +45,19 @@ cat short.csv | "$PROGRAM" - --out short.csv 2> error || code=$?
 test "$code" = 2
 head -n 41 night.csv | cmp - short.csv
 
+# Nor can the tool tell that a compressed file holds them, by any of its names.
+gzip < short.csv > short.csv.gz
+ln short.csv.gz hard.gz
+ln -s short.csv.gz soft.gz
+for name in short.csv.gz hard.gz soft.gz; do
+  code=0
+  gzip -dc short.csv.gz | "$PROGRAM" - --out "$name" > report 2> error || code=$?
+  test "$code" = 2
+  test ! -s report
+  grep -q "\"$name\".*remove it or choose another name" error
+  gzip -dc < "$name" | cmp - short.csv
+done
+
 # A model can still go to a pipe, which mustn't be read to see what it holds.
 mkfifo pipe
 cat pipe > piped.model &
