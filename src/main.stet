@@ -44,6 +44,25 @@ claim never uses files except [files.read, io.save_or_print]
 claim never uses io.save_or_print except [save]
 claim never uses save except [run_fit]
 
+// Nothing is replaced unless the last look at it found an empty file, or a model.
+claim before io.save_or_print(out, _) {
+  out is some(path)
+    and (is_output_stream(path)
+      or (last io.stat(seen) returned found and seen == path and found?.kind != some(:file))
+      or (last io.read(seen, _) returned contents and seen == path and is_expendable(contents)))
+}
+
+spec fn is_expendable(contents: [u8]) -> Bool {
+  contents.is_empty()
+    or (contents.size <= 65_536 and model_file.parse(contents.utf8_lossy()) returns _)
+}
+
+// What's saved to one of these is added to the stream, even if the shell has sent that to a file.
+fn is_output_stream(path: Path) -> Bool {
+  path.display() is "/dev/stdout" | "/dev/stderr" | "/dev/fd/1" | "/dev/fd/2" | "/proc/self/fd/1"
+    | "/proc/self/fd/2"
+}
+
 fn read_bytes(source: Path?) -> List<u8> {
   io.reader_or_stdin(source).read_all() catch e {
     fail Failure { exit: :bad_input, message: "{e}" }

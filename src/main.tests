@@ -13,12 +13,13 @@ import ./sky { Air }
 const example: Str = embed "../examples/sightings.csv"
 const example_report: Str = embed "../examples/report.txt"
 const example_model: Str = embed "../examples/mount.model"
+const old_model = "IH=1\nID=2\nCH=3\nNP=4\nMA=5\nME=6\n"
 
 fn with_tool(scene: fn()) {
   scenarios.run(
     main,
     autostart: false,
-    files: [("night.csv", example), ("old.model", "old")],
+    files: [("night.csv", example), ("old.model", old_model)],
     scene,
   )
 }
@@ -166,7 +167,7 @@ test "--out saves the model instead of printing it" with scenarios {
 test "a refused fit leaves the old model" with scenarios {
   with_tool(() => {
     expect run_command("- --out old.model", input: first_lines(5)).exit_code == 1
-    expect read_file("old.model") == "old"
+    expect read_file("old.model") == old_model
   })
 }
 
@@ -182,7 +183,7 @@ test "a fit with a large RMS is refused, and no file is written" with scenarios 
         + "  To mend that, check the pier sides, the units and the sign of the longitude.\n"
         + "To print or save it anyway, add --allow-poor.",
     )
-    expect read_file("old.model") == "old" and read_file("new.model") is none
+    expect read_file("old.model") == old_model and read_file("new.model") is none
   })
 }
 
@@ -243,7 +244,7 @@ test "a fit is refused just when the report would show a figure that's over its 
     if over.is_empty() {
       expect ran == allowed and read_file("old.model") == read_file("new.model")
     } else {
-      expect ran.exit_code == 1 and ran.stdout == "" and read_file("old.model") == "old"
+      expect ran.exit_code == 1 and ran.stdout == "" and read_file("old.model") == old_model
       expect ran.stderr.count("the limit") == over.size and over.all(it => ran.stderr.contains(it))
       expect ran.stderr.contains("pier sides") == over.any(it => it.ends_with("120.0"))
       expect ran.stderr.contains("spread the stars") == over.any(it => it.ends_with("600.0"))
@@ -287,7 +288,7 @@ test "terms that don't converge are refused, and leave the old model" with scena
   with_tool(() => {
     expect run_command("- --out old.model {each("", "--allow-poor")}", input: made_up.csv(mixed_up))
       == failure(1, "the terms don't settle: check the sightings' units and pier sides")
-    expect read_file("old.model") == "old"
+    expect read_file("old.model") == old_model
   })
 }
 
@@ -364,6 +365,46 @@ test "--out doesn't replace sightings that are compressed, in UTF-16 or without 
     write_file("other", contents)
     expect run_command("- --out other", input: example) == not_replaced("other")
     expect scenarios.read_file_bytes("other") == contents
+  })
+}
+
+fn expect_replaced_just_if(is_replaced: Bool, contents: [u8]) {
+  write_file("other", contents)
+  ran = run_command("night.csv --out other")
+  if is_replaced {
+    expect ran == CommandResult { stdout: example_report } and read_file("other") == example_model
+  } else {
+    expect ran == not_replaced("other") and scenarios.read_file_bytes("other") == contents
+  }
+}
+
+type Piece = whole_model | model_line(u8) | comment(List<u8>) | blank_line | junk(List<u8>)
+
+fn Piece.bytes(self) -> List<u8> {
+  match self {
+    :whole_model => concat([old_model])
+    :model_line(at) => concat([old_model.lines()[Int(at) % 6], "\r\n"])
+    :comment(words) => concat(["#", words, "\n"])
+    :blank_line => concat([" \n"])
+    :junk(bytes) => bytes
+  }
+}
+
+test "a file is replaced just if it's empty, or --aim accepts it" (pieces: List<Piece>)
+    with scenarios {
+  contents = pieces.first_items(4).flat_map(piece => piece.bytes())
+  with_tool(() => {
+    is_model = run_aiming(example_targets, contents).exit_code == 0
+    expect_replaced_just_if(contents.is_empty() or is_model, contents)
+  })
+}
+
+test "a model is only replaced if it has at most 65,536 bytes" with scenarios {
+  size = each(65_536, 65_537)
+  contents = old_model + "#".repeat(size - old_model.size)
+  with_tool(() => {
+    expect run_aiming(example_targets, contents).exit_code == 0
+    expect_replaced_just_if(size == 65_536, contents)
   })
 }
 
