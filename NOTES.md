@@ -13,8 +13,8 @@ None.
    good sightings. A star that the other stars can't check is warned of, however many times I centre
    it. If all my sightings on one side of the pier are thrown out, I never get a model without a
    warning.
-7. The model file holds the terms that were printed. It never replaces my sightings, and a refused
-   fit leaves my old model as it was.
+7. The model file holds the terms that were printed. `--out` never replaces anything but a model or an
+   empty file, and a refused fit leaves my old model as it was.
 8. Unless I allow it, a poor fit is never printed or saved, and my old model stays.
 9. A fit that isn't poor is never refused as poor, and `--allow-poor` changes nothing about it.
 10. By the model, every position I'm given points within one arcsecond of the refracted target, on
@@ -64,8 +64,12 @@ None.
   one declination, or if the terms don't converge.
 - One cell that can't be read, or a column with an unknown name, refuses the whole file.
 - Each sighting uses its own site and air. All are taken to be of one setup of the mount.
-- `--out` takes a file for sightings if its first 64 KB name all the required columns. It also
-  refuses a file that it can't read to find out.
+- `--out` says that it would replace the sightings if the file is the input, or if its first 64 KB
+  name all the required columns. It also refuses a file that it can't read to find out.
+- Whether that file is a model is judged once the sightings have been read, so a mistake in them is
+  reported first. A change to it during the fit isn't noticed. A file of blank lines isn't empty.
+- `/dev/stdout` and `/dev/stderr` count as devices even if they're sent to a file, which is only added
+  to. So do 1 and 2 in `/dev/fd` or `/proc/self/fd`. Any other link is judged by the file behind it.
 - A model that's read has its names in capitals. A value may have a sign or an exponent, but no comment
   after it. A `#` line may be indented, and needn't be UTF-8. The model is checked before the targets.
 - `auto` is east for a star that's on the meridian, whether above the pole or below it.

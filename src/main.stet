@@ -81,9 +81,11 @@ fn read_targets(source: Path?) -> List<sightings.Target> {
   sightings.parse_targets(text) catch e { fail Failure { exit: :bad_input, message: e.message } }
 }
 
-fn read_model(path: Path) -> model.Terms {
+fn read_model(path: Path) -> model.Terms { parse_model(read_bytes(path)) }
+
+fn parse_model(bytes: [u8]) -> model.Terms {
   // A stray byte does no harm in a comment, and anywhere else its line is refused.
-  text = read_bytes(path).utf8_lossy()
+  text = bytes.utf8_lossy()
   model_file.parse(text) catch e { fail Failure { exit: :bad_input, message: e.message } }
 }
 
@@ -127,12 +129,38 @@ fn would_replace_sightings(source: Path?, destination: Path) -> Bool {
 // How far into a file to look for a header.
 const header_bytes = 65_536
 
+// Reading a pipe or a terminal would wait, and saving to one replaces nothing.
+fn is_ordinary_file(path: Path) -> Bool { io.stat(path)?.kind == some(:file) }
+
 fn holds_sightings(path: Path) -> Bool {
-  // Reading a pipe or a terminal would wait, and saving to one replaces nothing.
-  if io.stat(path)?.kind != some(:file) { return false }
+  if not is_ordinary_file(path) { return false }
   var start = List<u8>()
   io.open(path).read_with(max_bytes: header_bytes, chunk => start.extend(chunk))
   sightings.has_header(start)
+}
+
+fn check_replaceable(destination: Path) {
+  is_replaceable = may_replace(destination) catch e {
+    fail Failure { exit: :bad_input, message: "{e}" }
+  }
+
+  if not is_replaceable {
+    problem = "--out would replace \"{destination}\", which isn't a model"
+    fail Failure { exit: :bad_input, message: "{problem}: remove it or choose another name" }
+  }
+}
+
+const max_model_bytes = 65_536
+
+fn may_replace(path: Path) -> Bool {
+  if is_output_stream(path) or not is_ordinary_file(path) { return true }
+  contents = io.read(path, max_model_bytes) catch io.Error { reason: :too_large, .. } {
+    return false
+  }
+
+  if contents.is_empty() { return true }
+  _ = parse_model(contents) catch _ { return false }
+  true
 }
 
 fn save(destination: Path, contents: Str) {
@@ -163,6 +191,11 @@ fn run_fit(options: Options) {
   }
 
   claim before save(path, _) { holds_sightings(path) returned false }
+
+  // Any other file that mustn't be replaced is refused before fitting.
+  claim before rounds.settle(_) {
+    if options.out is some(out) { may_replace(out.path()) returned true }
+  }
 
   // There's one fit, of the sightings that were read, so what's saved and what's printed agree.
   claim rounds.settle.calls.size <= 1
@@ -197,7 +230,11 @@ fn run_fit(options: Options) {
 
   (source, destination) = (options.sightings.path(), options.out?.path())
   if destination is some(path) { check_destination(source, path) }
-  outcome = fit_model(read_sightings(source))
+  all = read_sightings(source)
+
+  // This waits for the end of the input, since whatever sends that may be writing the file too.
+  if destination is some(path) { check_replaceable(path) }
+  outcome = fit_model(all)
   if not options.allow_poor and report.is_poor(outcome) {
     fail Failure { exit: :refused, message: report.poor(outcome) }
   }

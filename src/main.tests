@@ -408,6 +408,30 @@ test "a model is only replaced if it has at most 65,536 bytes" with scenarios {
   })
 }
 
+test "a file that isn't a model is refused before fitting, but after reading" with scenarios {
+  with_tool(() => {
+    write_file("notes", "Clouds at ten.")
+    for input in [first_lines(5), example_without_pier()] {
+      expect run_command("- --out notes {each("", "--allow-poor")}", input: input)
+        == not_replaced("notes")
+    }
+
+    expect run_command("- --out notes", input: [0xff]) == failure(2, "the sightings aren't UTF-8")
+  })
+}
+
+// That's what `tee` does, if it's given the same name.
+test "a file that's filled while the sightings arrive isn't replaced" with scenarios {
+  with_tool(() => {
+    tool = start_command("- --out log")
+    tool.type_text(example)
+    scenarios.wait(1s)
+    write_file("log", example)
+    tool.close_input()
+    expect tool.wait_for_exit(1m) == 2 and read_file("log") == example
+  })
+}
+
 test "a model that can't be saved exits with 3" with scenarios {
   with_tool(() => {
     expect run_command("night.csv --out nowhere/new.model")

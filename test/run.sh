@@ -65,6 +65,32 @@ cat pipe > piped.model &
 wait
 cmp piped.model mount.model
 
+# It can go to a device too, or through a link to a model.
+"$PROGRAM" short.csv --out /dev/null | cmp - report
+sed s/360.0/1/ mount.model > linked.model
+ln -s linked.model link
+"$PROGRAM" short.csv --out link > report
+test -L link
+cmp linked.model mount.model
+
+# A standard stream is added to, even if it goes to a file. By its own name, that file is refused.
+echo 'Clouds at ten.' > notes
+for name in /dev/stdout /dev/fd/1 /proc/self/fd/1; do
+  cp notes log
+  "$PROGRAM" short.csv --out "$name" >> log
+  cat notes mount.model report | cmp - log
+done
+for name in /dev/stderr /dev/fd/2 /proc/self/fd/2; do
+  cp notes log
+  "$PROGRAM" short.csv --out "$name" 2>> log > report
+  cat notes mount.model | cmp - log
+done
+cp notes log
+code=0
+"$PROGRAM" short.csv --out log >> log 2> error || code=$?
+test "$code" = 2
+cmp notes log
+
 # A report that can't be printed exits with 3. With --out, the model has been saved by then.
 for options in '' '--out saved.model'; do
   code=0
