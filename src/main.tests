@@ -122,6 +122,25 @@ test "a lost side is warned of when the model is saved too" with scenarios {
   })
 }
 
+test "swapped sides are warned of, and the model is saved as it was fitted" with scenarios {
+  swapped = example.replace("east", "WEST").replace("west", "east")
+  with_tool(() => {
+    write_file("empty.model", "")
+    expect run_command("- --out empty.model", input: swapped)
+      == CommandResult { stdout: "{nights.swapped_report}\n" }
+    expect read_file("empty.model")
+      == "{example_model.lines()[0]}\nIH=311.4\nID=237.8\nCH=-93.7\nNP=53.0\nMA=178.0\nME=-421.2\n"
+  })
+}
+
+test "the warnings come in order, just above the terms" with scenarios {
+  input = "{nights.east_only.replace("east", "west")}\n{nights.every_warning_rows}"
+  with_tool(() => {
+    expect run_command(each("-", "- --allow-poor"), input: input)
+      == CommandResult { stdout: "{nights.every_warning_printed}\n" }
+  })
+}
+
 test "a fork mount gets no warning, even with a west row that's below the horizon" with scenarios {
   with_tool(() => {
     expect run_command("-", input: nights.fork)

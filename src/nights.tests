@@ -518,3 +518,92 @@ pub const fork_printed: Str = """
   MA=180.6
   ME=-417.5
   """
+
+// The example, with east and west swapped.
+pub const swapped_report: Str = """
+  Kept 18 of 20 sightings, in 2 rounds. Angles are in arcseconds.
+  RMS miss: 411.5 without the model, and 8.6 with it.
+
+  Warning: east and west may be swapped. A star that's still rising usually has pier west.
+
+  Term   Value  Uncertainty  Meaning
+  IH     311.4          2.2  index error in hour angle
+  ID     237.8          2.8  index error in declination
+  CH     -93.7          2.6  collimation error
+  NP      53.0          4.7  axes not perpendicular
+  MA     178.0          3.5  polar axis east of the north pole
+  ME    -421.2          2.2  polar axis below the north pole
+
+  Line  Star        Altitude   East  North  Total  Verdict
+     2  Capella        75.1°     -3     -2      3  kept
+     3  Betelgeuse     39.7°     -5     -6      7  kept
+     4  Rigel          28.3°     -6      4      8  kept
+     5  Aldebaran      54.5°      6      9     11  kept
+     6  Sirius         13.8°      2     -1      3  kept
+     7  Procyon        27.1°     -1     -7      7  kept
+     8  Pollux         44.8°     -4      0      4  kept
+     9  Castor         49.8°  -1244  -1076   1645  outlier in round 1
+    10  Mirfak         80.4°      6      7     10  kept
+    11  Hamal          51.1°      3      1      3  kept
+    12  Alpheratz      37.0°    -14     -4     15  kept
+    13  Schedar        56.0°     10     -2     10  kept
+    14  Dubhe          41.2°      6      3      7  kept
+    15  Polaris        52.0°      1     -8      8  kept
+    16  Markab         14.3°     -1     -5      5  kept
+    17  Menkar         37.4°      0     -3      3  kept
+    18  Alderamin      35.1°      3     16     16  kept
+    19  Kochab         37.5°      8     -6     10  kept
+    20  Regulus        18.1°      4      8      9  kept
+    21  Antares       -63.9°      -      -      -  below the horizon
+  """
+
+// These follow `east_only`, with its sides swapped. Polaris stands alone, and Castor is wrong.
+pub const every_warning_rows: Str = """
+  Polaris,2027-01-06T21:26:00Z,51.5,0,46.75,89.38,39.2085,89.5191,west
+  Castor,2027-01-06T21:28:00Z,51.5,0,114.07,31.83,113.7555,31.5900,east
+  """
+
+pub const every_warning_printed: Str = """
+  Kept 14 of 15 sightings, in 2 rounds. Angles are in arcseconds.
+  RMS miss: 448.7 without the model, and 13.0 with it.
+
+  Warning: the other sightings can't check line 15.
+  A wrong star there could spoil the model. Take more nearby, on that side of the pier.
+
+  Warning: every sighting on the east of the pier was thrown out. Take more there before you load the model.
+
+  Warning: east and west may be swapped. A star that's still rising usually has pier west.
+
+  Term   Value  Uncertainty  Meaning
+  IH     278.8         27.4  index error in hour angle
+  ID     245.5          8.8  index error in declination
+  CH    -121.1         38.2  collimation error
+  NP      71.7         31.4  axes not perpendicular
+  MA     184.6          8.8  polar axis east of the north pole
+  ME    -420.9          7.3  polar axis below the north pole
+
+  Line  Star       Altitude   East  North  Total  Verdict
+     2  Mirach        55.5°     -5     13     14  kept
+     3  Almach        67.6°    -20     -7     22  kept
+     4  Scheat        30.2°    -11      8     13  kept
+     5  Hamal         53.6°      0      6      6  kept
+     6  Caph          56.0°    -14      7     16  kept
+     7  Alpheratz     40.0°      6     -6      8  kept
+     8  Mirfak        81.9°      8      7     10  kept
+     9  Markab        19.3°      8      2      8  kept
+    10  Sheratan      48.5°      1    -18     18  kept
+    11  Schedar       58.1°     13     -9     16  kept
+    12  Deneb         21.6°      0     -3      3  kept
+    13  Ruchbah       64.0°     19     -1     19  kept
+    14  Algol         72.9°      1      4      4  kept
+    15  Polaris       52.1°     -5     -3      6  kept
+    16  Castor        51.4°  -1173  -1077   1593  outlier in round 1
+
+  # Pointing model, in arcseconds. True position = mount reading + corrections.
+  IH=278.8
+  ID=245.5
+  CH=-121.1
+  NP=71.7
+  MA=184.6
+  ME=-420.9
+  """
