@@ -19,6 +19,17 @@ pub fn text(outcome: Outcome) -> Text {
     }
   }
 
+  // If the mount flips, then at least half of the kept sightings are on the west just when their
+  // stars are rising, or else the report says that the sides may be swapped.
+  claim {
+    kept = outcome.entries.filter(entry => entry.verdict is :kept)
+    usual =
+      kept.count(entry => (entry.sighting.pier == :west) == (entry.sighting.star.hour_angle < 0))
+    kept.all(entry => entry.sighting.pier == :east)
+      or 2 * usual >= kept.size
+      or result.contains(swapped_warning)
+  }
+
   [summary(outcome) + warnings(outcome), term_table(outcome), residual_table(outcome)].join("\n")
 }
 
@@ -114,6 +125,9 @@ fn lost_side_warning(side: PierSide) -> Text {
   "Warning: every sighting on the {side.name} of the pier was thrown out. "
     + "Take more there before you load the model."
 }
+
+const swapped_warning =
+  "Warning: east and west may be swapped. A star that's still rising usually has pier west."
 
 // A sighting may be wrong by itself. But if it's of the wrong star, that star's other sightings are
 // likely to be too, so they can't vouch for it. Sightings are judged together by position of date,

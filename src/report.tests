@@ -309,6 +309,62 @@ test "a side is warned of just if the report shows an outlier there, and nothing
   ) == is_lost
 }
 
+fn is_said_to_be_swapped(outcome: Outcome) -> Bool {
+  text(outcome).contains(
+    "\n\nWarning: east and west may be swapped. A star that's still rising usually has pier west.\n\nTerm "
+  )
+}
+
+fn opposite(side: PierSide) -> PierSide {
+  if side == :east { :west } else { :east }
+}
+
+test "a flipping mount's night is warned of just if its sides are swapped, at any latitude" (
+  seed: u64,
+  latitude: angle.Latitude,
+  is_swapped: Bool,
+) {
+  var made = Night { seed, latitude, count: 40, noise: 10.0 }.sightings()
+  if is_swapped {
+    for edit sighting in made { sighting.pier = opposite(sighting.pier) }
+  }
+
+  expect is_said_to_be_swapped(rounds.settle(made)) == is_swapped
+}
+
+// This mount reads the same from either side, so its sightings fit whichever side they're given.
+fn either_side(count: Int) -> List<Sighting> {
+  Night { count, terms: model.perfect_mount, noise: 10.0 }.sightings()
+}
+
+test "more than half of the kept sightings have to be on the unusual side, and no others count" {
+  (kept, unusual) = (each(20, 21), each(10, 11))
+  var made = either_side(kept + 4)
+  others_are_unusual = each(true, false)
+  for at, edit sighting in made {
+    if at < unusual or (at >= kept and others_are_unusual) {
+      sighting.pier = opposite(sighting.pier)
+    }
+  }
+
+  for at in kept..kept + 2 { mistake(edit made[at], 0, 3600) }
+  for at in kept + 2..kept + 4 { made[at].star.declination = -80 * angle.degree }
+  repeats = if others_are_unusual { made[..2] } else { made[11..13] }
+  outcome = rounds.settle(in_one_file(made, repeats))
+  expect outcome.entries.count(entry => entry.is_kept()) == kept
+  expect is_said_to_be_swapped(outcome) == (unusual == 11)
+}
+
+test "rising stars on the east are only warned of if a sighting on the west is kept" {
+  var made = copy either_side(60).filter(it => it.pier == :west)[..20]
+  for edit sighting in made[3..] { sighting.pier = :east }
+  expect is_said_to_be_swapped(rounds.settle(made[2..]))
+  expect not is_said_to_be_swapped(rounds.settle(made[3..]))
+
+  mistake(edit made[2], 0, 3600)
+  expect not is_said_to_be_swapped(rounds.settle(made[2..]))
+}
+
 // Returns the two figures in the report's second line: without the model, and with it.
 fn rms_figures(outcome: Outcome) -> List<F64> {
   text(outcome).lines()[1].words().filter_map(word => word.to_float())
