@@ -49,6 +49,8 @@ None.
   quarters of an error that they all share, each gets that warning too. No line is warned of twice.
 - If rows on one side of the pier give one J2000 position several positions of date, the kept
   sightings at all of those are also judged as one star, whichever equinox they're written in.
+- The warnings about a lost side and about swapped sides come after those about unchecked lines, in
+  that order, and change nothing else. Each sighting of a star counts toward the half.
 - A fit is poor if its RMS miss with the model is over 120.0, or any term's uncertainty is over 600.0.
   Both are judged as the report prints them, so 120.0 isn't poor. Only the final fit is judged.
 - A poor fit is refused like any other. The message gives each figure that's over, with its limit and

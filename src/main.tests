@@ -465,11 +465,17 @@ test "whatever fails, the model file is the old one or the new one" with scenari
 // Runs the tool on the sightings of a mount whose terms are known. The report and the model file
 // have to agree, and to be right up to the rounding of the readings. Returns the report's
 // residuals.
-fn expect_mount_is_found(made: [sightings.Sighting], known: Terms) -> List<Text> {
+fn expect_mount_is_found(
+  made: [sightings.Sighting],
+  known: Terms,
+  warning: Str = "",
+) -> List<Text> {
   ran = run_command("- --out new.model", input: made_up.csv(made))
   expect ran.exit_code == 0 and ran.stderr == ""
+  (summary, some(rest)) = ran.stdout.cut_text("{warning}\nTerm") else panic("there's that warning")
+  unwarned = "{summary}\nTerm{rest}"
   (printed, saved) =
-    (ran.stdout.lines(), (read_file("new.model") else "").lines().map(line => "{line}"))
+    (unwarned.lines(), (read_file("new.model") else "").lines().map(line => "{line}"))
   expect printed.size == 12 + made.size and saved.size == 7
   for at, code in ["IH", "ID", "CH", "NP", "MA", "ME"] {
     row = printed[4 + at].words().list()
@@ -480,8 +486,8 @@ fn expect_mount_is_found(made: [sightings.Sighting], known: Terms) -> List<Text>
   printed[12..].map(row => row.words().list()[2..].join(" "))
 }
 
-fn expect_all_on_target(made: [sightings.Sighting], known: Terms) {
-  for residual in expect_mount_is_found(made, known) {
+fn expect_all_on_target(made: [sightings.Sighting], known: Terms, warning: Str = "") {
+  for residual in expect_mount_is_found(made, known, warning) {
     expect residual.ends_with(" 0 kept") or residual.ends_with(" 1 kept")
   }
 }
@@ -521,8 +527,13 @@ test "a reading that an index error takes over the pole is used" with scenarios 
     flips: false,
   }.sightings()
 
+  // The mount doesn't flip, so over half of its sightings are on the side that auto wouldn't
+  // choose.
   expect made.any(sighting => sighting.pier == :west)
-  with_tool(() => expect_all_on_target(made, terms))
+  expect made.count(it => (it.pier == :west) != (it.star.hour_angle < 0)) > 30
+  warning =
+    "\nWarning: east and west may be swapped. A star that's still rising usually has pier west.\n"
+  with_tool(() => expect_all_on_target(made, terms, warning))
 }
 
 test "each sighting has its own site and air" with scenarios {

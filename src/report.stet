@@ -21,16 +21,16 @@ pub fn text(outcome: Outcome) -> Text {
 
   // If the mount flips, then at least half of the kept sightings are on the west just when their
   // stars are rising, or else the report says that the sides may be swapped.
-  claim {
-    kept = outcome.entries.filter(entry => entry.verdict is :kept)
-    usual =
-      kept.count(entry => (entry.sighting.pier == :west) == (entry.sighting.star.hour_angle < 0))
-    kept.all(entry => entry.sighting.pier == :east)
-      or 2 * usual >= kept.size
-      or result.contains(swapped_warning)
-  }
+  claim has_usual_sides(outcome.entries) or result.contains(swapped_warning)
 
   [summary(outcome) + warnings(outcome), term_table(outcome), residual_table(outcome)].join("\n")
+}
+
+spec fn has_usual_sides(entries: [Entry]) -> Bool {
+  kept = entries.filter(entry => entry.verdict is :kept)
+  unusual =
+    kept.count(entry => (entry.sighting.pier == :west) != (entry.sighting.star.hour_angle < 0))
+  kept.all(entry => entry.sighting.pier == :east) or 2 * unusual <= kept.size
 }
 
 pub fn with_model_file(outcome: Outcome) -> Text {
@@ -102,6 +102,7 @@ fn warnings(outcome: Outcome) -> Text {
     if is_lost(outcome.entries, side) { all.add("\n{lost_side_warning(side)}\n") }
   }
 
+  if may_be_swapped(outcome.entries) { all.add("\n{swapped_warning}\n") }
   all
 }
 
@@ -124,6 +125,15 @@ fn is_lost(entries: [Entry], side: PierSide) -> Bool {
 fn lost_side_warning(side: PierSide) -> Text {
   "Warning: every sighting on the {side.name} of the pier was thrown out. "
     + "Take more there before you load the model."
+}
+
+// A night that's all on the east may be a fork mount's, so its sides say nothing.
+fn may_be_swapped(entries: [Entry]) -> Bool {
+  claim result == not has_usual_sides(entries)
+
+  kept = entries.filter(entry => entry.is_kept())
+  unusual = kept.count(entry => entry.sighting.pier != sightings.usual_side(entry.sighting.star))
+  kept.any(entry => entry.sighting.pier == :west) and 2 * unusual > kept.size
 }
 
 const swapped_warning =

@@ -9,6 +9,11 @@ import ./sky { Air, Celsius, Hectopascals, LocalPosition, Position, Site }
 // through the pole. A mount that never flips is always on the east.
 pub type PierSide = east | west
 
+// The side that `auto` chooses, which is the west while the star is rising.
+pub fn usual_side(star: LocalPosition) -> PierSide {
+  if star.hour_angle < 0 { :west } else { :east }
+}
+
 pub data Sighting {
   line: Int,
   name: Text,
@@ -254,7 +259,7 @@ fn read_target_side(row: csv.Reader, star: LocalPosition, has_reading: Bool) -> 
   }
 
   if cell.lower_ascii() != "auto" { fail invalid_cell(row, :pier, "east, west or auto") }
-  if star.hour_angle < 0 { :west } else { :east }
+  usual_side(star)
 }
 
 fn read_time(row: csv.Reader) -> Moment { read_cell(row, :time, cell => time.parse(cell)) }
