@@ -73,6 +73,19 @@ test "rows that are pasted in again don't count toward the twelve" with scenario
   })
 }
 
+// The last two longitudes end in half an arcsecond, which is rounded away from zero.
+test "six sightings don't make twelve if their longitude is written both ways" with scenarios {
+  (first, second) = each(("-2.59", "357.41"), ("-2.58875", "357.41125"))
+  six = [3, 7, 10, 12, 13, 15].map(at => "\n{example.lines()[at]}").join("")
+  input = first_lines(1) + six.replace("-2.59", first) + six.replace("-2.59", second)
+  repeats = [2, 3, 4, 5, 6, 7].map(line => "\n  line {line + 6}: repeats line {line}").join("")
+  with_tool(() => {
+    expect run_command("- --out new.model", input: input)
+      == failure(1, "a fit needs 12 sightings, and only 6 can be used{repeats}")
+    expect read_file("new.model") is none
+  })
+}
+
 test "a sighting that's alone on its side of the pier is warned of" with scenarios {
   all = Night { count: 60, noise: 10.0 }.sightings()
   made = all.filter(it => it.pier == :east)[..14] + all.filter(it => it.pier == :west)[..1]
