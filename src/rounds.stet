@@ -86,7 +86,11 @@ spec fn holds_each(entries: [Entry], sightings: [Sighting]) -> Bool {
 
 // Whether two rows record the same star and reading, at the same place and sidereal time.
 spec fn is_same_sighting(a: Sighting, b: Sighting) -> Bool {
-  a.site == b.site and a.star == b.star and a.mount == b.mount and a.pier == b.pier
+  a.site.latitude == b.site.latitude
+    and (a.site.longitude - b.site.longitude) % 1_296_000 == 0
+    and a.star == b.star
+    and a.mount == b.mount
+    and a.pier == b.pier
 }
 
 spec fn keeps_none_twice(entries: [Entry]) -> Bool {
