@@ -7,7 +7,7 @@ None.
 1. Two angles are never more than half a turn apart: 359.9 and 0.1 degrees are 0.2 degrees apart.
 2. A sighting below the horizon never takes part in a fit.
 3. A sighting that was thrown out never comes back, so there are no more rounds than sightings.
-4. I never get a model from fewer than 12 different sightings.
+4. I never get a model from fewer than 12 different sightings, however the longitude is written.
 5. The terms are the least-squares fit of just the sightings that are shown as kept, after refraction.
 6. A wrong star doesn't spoil my model without a warning, though even centred once it may cost me
    good sightings. A star that the other stars can't check is warned of, however many times I centre
@@ -61,6 +61,8 @@ None.
   Of the sets of terms that point the mount alike, it's the one with CH, NP and ME within 90 degrees.
 - A row repeats an earlier one if it has the same site, pier side, and hour angles and declinations of
   the star and the mount. Its name and air don't matter. The same star at another time is a new sighting.
+- Longitudes that are whole turns apart, before or after rounding, are one site. If two ways of
+  writing one would round apart, as -2.58875 and 357.41125 do, the sightings all go by the first.
 - The residual of an outlier or a repeat is printed too. A sighting below the horizon has none.
 - A fit is also refused if the sightings can't tell the terms apart, as usually happens if they share
   one declination, or if the terms don't converge.

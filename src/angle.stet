@@ -53,6 +53,19 @@ pub table Unit | arcseconds: Int {
 // Reads decimal degrees, such as "-7.407", or sixtieths of `unit`, such as "-07:24:25.2" or
 // "07:24.4", to the nearest arcsecond.
 pub fn parse(text: Str, unit: Unit) -> Angle? {
+  (try parse_unrounded(text, unit)).round().to_int(-turn, turn)
+}
+
+// An angle in millionths of an arcsecond, with whole turns taken out.
+pub data Exact { millionths: Int }
+
+// Reads degrees finely enough to tell whether two angles were the same before they were rounded.
+pub fn parse_exact(text: Str) -> Exact? {
+  millionths = try (try parse_unrounded(text, :degrees) * 1e6).round().to_int()
+  Exact { millionths: millionths.floor_mod(turn * 1_000_000) }
+}
+
+fn parse_unrounded(text: Str, unit: Unit) -> F64? {
   is_negative = text.starts_with("-")
   parts =
     (if is_negative { text.trim_prefix("-") } else { text.trim_prefix("+") }).split(':').list()
@@ -66,8 +79,7 @@ pub fn parse(text: Str, unit: Unit) -> Angle? {
     else => return none
   }
 
-  rounded = try size.round().to_int(0, turn)
-  if is_negative { -rounded } else { rounded }
+  if is_negative { -size } else { size }
 }
 
 fn decimal(text: Str) -> F64? {

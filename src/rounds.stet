@@ -136,7 +136,8 @@ fn screen(sightings: [Sighting]) -> List<Entry> {
 type Identity = (Site, LocalPosition, LocalPosition, PierSide)
 
 fn identity(sighting: Sighting) -> Identity {
-  (sighting.site, sighting.star, sighting.mount, sighting.pier)
+  site = Site { ..sighting.site, longitude: angle.wrap(sighting.site.longitude) }
+  (site, sighting.star, sighting.mount, sighting.pier)
 }
 
 pub fn settle(sightings: [Sighting]) -> Outcome {

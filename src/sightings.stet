@@ -151,7 +151,10 @@ table Column  | is_required: Bool | expected: Str {
 // How a row's star_ra and star_dec are written.
 type Equinox = j2000 | jnow
 
-pub fn parse(text: Str) -> List<Sighting> { read_rows(text, [], row => read_sighting(row)) }
+pub fn parse(text: Str) -> List<Sighting> {
+  var longitudes = Longitudes()
+  read_rows(text, [], row => read_sighting(row, edit longitudes))
+}
 
 pub fn parse_targets(text: Str) -> List<Target> {
   read_rows(text, reading_columns, row => read_target(row))
@@ -197,7 +200,7 @@ fn check_header(names: [Text], excused: [Column]) {
   }
 }
 
-fn read_sighting(row: csv.Reader) -> Sighting {
+fn read_sighting(row: csv.Reader, edit longitudes: Longitudes) -> Sighting {
   // The star is for the row's own time, and the mount's reading is never precessed.
   claim if succeeds {
     (of_date, written) = read_star(row, read_time(row))
@@ -209,7 +212,7 @@ fn read_sighting(row: csv.Reader) -> Sighting {
   }
 
   moment = read_time(row)
-  site = read_site(row)
+  site = read_site_as_before(row, edit longitudes)
   sidereal_time = site.sidereal_time(moment)
   air = read_air(row)
   (star, j2000) = read_star(row, moment)
@@ -269,6 +272,17 @@ fn read_site(row: csv.Reader) -> Site {
     latitude: read_cell(row, :latitude, parse_latitude),
     longitude: read_cell(row, :longitude, cell => angle.parse(cell, :degrees)),
   }
+}
+
+// What each longitude was rounded to, the first time that it was read.
+type Longitudes = Map<angle.Exact, Angle>
+
+// -2.58875 and 357.41125 are one site, but they end in half an arcsecond, and would be rounded
+// apart. So a longitude is read as it was the first time, however it's written.
+fn read_site_as_before(row: csv.Reader, edit longitudes: Longitudes) -> Site {
+  site = read_site(row)
+  exact = read_cell(row, :longitude, angle.parse_exact)
+  Site { ..site, longitude: longitudes.get_or_insert(exact, site.longitude) }
 }
 
 // Returns the star's position of date, and its J2000 position if that's what was written.

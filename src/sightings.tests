@@ -36,6 +36,12 @@ test "colons mean hours in a right ascension, and a time may have any zone" {
   expect parse("{header}\n{other}") == parse("{header}\n{row}")
 }
 
+test "a longitude that ends in half an arcsecond is rounded as its first row has it" {
+  (west, east) = (row.replace(",0,", ",-2.58875,"), row.replace(",0,", ",357.41125,"))
+  expect parse("{header}\n{west}\n{east}").map(it => it.site.longitude) == [-9320, -9320]
+  expect parse("{header}\n{east}\n{west}").map(it => it.site.longitude) == [1_286_681, 1_286_681]
+}
+
 test "a wrong header is refused" {
   expect problem("") == "the header has no time column"
   expect problem(header.replace(",mount_dec", "")) == "the header has no mount_dec column"
