@@ -154,6 +154,26 @@ test "the warnings come in order, just above the terms" with scenarios {
   })
 }
 
+test "a poor fit that's allowed gets the warnings about the sides too" with scenarios {
+  rough = Night { count: 60, noise: 200.0 }.sightings()
+  var made = rough.filter(it => it.pier == :west)[..1] + rough.filter(it => it.pier == :east)[..25]
+  for at, edit sighting in made {
+    sighting.pier = if at == 0 { :east } else { :west }
+  }
+
+  made[0].mount.declination += 10 * angle.degree
+  with_tool(() => {
+    expect run_command("- --allow-poor", input: made_up.csv(made)).stdout.lines()[2..8] == [
+      "Warning: this fit is poor.",
+      "",
+      "Warning: every sighting on the east of the pier was thrown out. Take more there before you load the model.",
+      "",
+      "Warning: east and west may be swapped. A star that's still rising usually has pier west.",
+      "",
+    ]
+  })
+}
+
 test "a fork mount gets no warning, even with a west row that's below the horizon" with scenarios {
   with_tool(() => {
     expect run_command("-", input: nights.fork)
