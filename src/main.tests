@@ -52,7 +52,7 @@ test "too few sightings are refused, with what became of the others" with scenar
 
 test "one star sighted many times is refused" with scenarios {
   var text = first_lines(1)
-  for second in 10..30 {
+  for second in 10..each(24, 30) {
     text.add("\n{example.lines()[1].replace(":00Z", ":{second}Z")}")
   }
 
@@ -83,6 +83,13 @@ test "six sightings don't make twelve if their longitude is written both ways" w
     expect run_command("- --out new.model", input: input)
       == failure(1, "a fit needs 12 sightings, and only 6 can be used{repeats}")
     expect read_file("new.model") is none
+  })
+}
+
+test "a repeat is printed with its own residual, and the line that it repeats" with scenarios {
+  with_tool(() => {
+    expect run_command("-", input: nights.never_synced)
+      == CommandResult { stdout: "{nights.never_synced_printed}\n" }
   })
 }
 
@@ -143,6 +150,13 @@ test "swapped sides are warned of, and the model is saved as it was fitted" with
       == CommandResult { stdout: "{nights.swapped_report}\n" }
     expect read_file("empty.model")
       == "{example_model.lines()[0]}\nIH=311.4\nID=237.8\nCH=-93.7\nNP=53.0\nMA=178.0\nME=-421.2\n"
+  })
+}
+
+test "a night with just half on the unusual side gets no warning" with scenarios {
+  with_tool(() => {
+    expect run_command("-", input: nights.half_unusual)
+      == CommandResult { stdout: "{nights.half_unusual_printed}\n" }
   })
 }
 
@@ -472,6 +486,25 @@ test "a file that isn't a model is refused before fitting, but after reading" wi
   })
 }
 
+test "--out's refusals come in order, and leave both files as they were" with scenarios {
+  unreadable = "{first_lines(2)}\n{example.lines()[2].replace("west", "left")}"
+  (night, other, refusal) = each(
+    (unreadable, first_lines(5), failure(2, "--out would replace the sightings")),
+    (
+      unreadable,
+      "Clouds at ten.\n",
+      failure(2, `line 3: pier is "left", but has to be east or west`),
+    ),
+    (first_lines(5), "Clouds at ten.\n", not_replaced("other")),
+  )
+  with_tool(() => {
+    write_file("night.csv", night)
+    write_file("other", other)
+    expect run_command("night.csv --out other") == refusal
+    expect read_file("night.csv") == night and read_file("other") == other
+  })
+}
+
 // That's what `tee` does, if it's given the same name.
 test "a file that's filled while the sightings arrive isn't replaced" with scenarios {
   with_tool(() => {
@@ -715,6 +748,24 @@ test "a southern mount that was never synced is aimed, by a model that was edite
   })
 }
 
+test "a target by the pole may be out of reach from just one side, and still has its miss"
+    with scenarios {
+  edited = "  # Edited.\nIH=0\nID=-6e2\nCH=0\nNP=0\nMA=0\nME=+0\n"
+  targets = """
+    Star, Time ,Latitude,Longitude,Star_RA,Star_Dec,Mount_RA,Mount_Dec,Pier,Pressure
+    "The ""Pole""\",2027-01-07T22:00:00Z,50,0,03:00:00,+89:58:20,03:00:00,+90:00:00,East,0
+    Other side,2027-01-07T22:00:00Z,50,0,03:00:00,+89:58:20,,,West,0
+    """
+  answers = """
+    line,star,altitude,pier,mount_ra,mount_dec,miss,verdict
+    2,"The ""Pole""\",50.0,east,,,500,out of reach
+    3,Other side,50.0,west,03:00:00.00,+89:48:20,,aimed
+    """
+  with_tool(() => {
+    expect run_aiming(targets, edited) == CommandResult { exit_code: 1, stdout: "{answers}\n" }
+  })
+}
+
 test "no targets give just the header" with scenarios {
   with_tool(() => {
     expect run_aiming(example_targets.lines()[0])
@@ -883,6 +934,13 @@ test "J2000 sightings are fitted, and one whose equinox was left blank is an out
       == CommandResult { stdout: "{nights.in_j2000_printed}\n" }
     expect run_command("-", input: nights.mixed_equinoxes)
       == CommandResult { stdout: "{nights.mixed_equinoxes_printed}\n" }
+  })
+}
+
+test "a wrong J2000 star that's sighted twice is warned of, on both lines" with scenarios {
+  with_tool(() => {
+    expect run_command("-", input: nights.wrong_twice_in_j2000)
+      == CommandResult { stdout: "{nights.wrong_twice_in_j2000_printed}\n" }
   })
 }
 

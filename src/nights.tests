@@ -607,3 +607,192 @@ pub const every_warning_printed: Str = """
   MA=184.6
   ME=-420.9
   """
+
+// A southern mount that was never synced. The last two rows repeat earlier ones, one with another
+// name and pressure, and one with its longitude a turn away.
+pub const never_synced: Str = """
+  star,time,latitude,longitude,star_ra,star_dec,mount_ra,mount_dec,pier,pressure,temperature
+  S0,2027-01-06T20:02:41Z,-31.27,149.06,290.92712,-52.52962,169.97879,-50.33764,west,885,18
+  S1,2027-01-06T20:04:50Z,-31.27,149.06,145.79549,-28.65221,26.78032,-30.40055,east,885,18
+  S2,2027-01-06T20:07:25Z,-31.27,149.06,151.37979,27.63190,31.31285,25.92246,east,885,18
+  S3,2027-01-06T20:09:10Z,-31.27,149.06,135.71718,0.68227,16.14123,-1.25245,east,885,18
+  S4,2027-01-06T20:12:20Z,-31.27,149.06,124.55704,-22.11554,5.33306,-24.20255,east,885,18
+  S5,2027-01-06T20:15:18Z,-31.27,149.06,92.00653,-56.91368,333.16168,-59.29976,east,885,18
+  S6,2027-01-06T20:17:45Z,-31.27,149.06,187.21756,-3.29746,67.67549,-4.43200,east,885,18
+  S7,2027-01-06T20:19:32Z,-31.27,149.06,151.52158,-6.75916,32.06480,-8.48320,east,885,18
+  S8,2027-01-06T20:21:54Z,-31.27,149.06,265.28094,6.72234,145.31518,9.08349,west,885,18
+  S9,2027-01-06T20:24:18Z,-31.27,149.06,159.76784,-31.67940,40.84462,-33.28247,east,885,18
+  S10,2027-01-06T20:26:40Z,-31.27,149.06,264.15270,-20.75542,144.10791,-18.37552,west,885,18
+  S11,2027-01-06T20:29:33Z,-31.27,149.06,277.01179,-38.10974,156.71719,-35.76040,west,885,18
+  S12,2027-01-06T20:32:59Z,-31.27,149.06,167.92869,-43.01507,49.37246,-44.51298,east,885,18
+  S13,2027-01-06T20:34:23Z,-31.27,149.06,253.27039,-24.79239,133.31639,-22.41532,west,885,18
+  S14,2027-01-06T20:37:52Z,-31.27,149.06,166.37805,5.30515,46.70027,3.74856,east,885,18
+  S15,2027-01-06T20:39:51Z,-31.27,149.06,297.96145,-35.72313,177.47838,-33.51831,west,885,18
+  S16,2027-01-06T20:43:16Z,-31.27,149.06,272.85203,-50.02171,152.52161,-47.63871,west,885,18
+  S17,2027-01-06T20:47:11Z,-31.27,149.06,196.97129,18.02695,77.06893,16.91198,east,885,18
+  again,2027-01-06T20:07:25Z,-31.27,149.06,151.37979,27.63190,31.31285,25.92246,east,890,18
+  S5,2027-01-06T20:15:18Z,-31.27,-210.94,92.00653,-56.91368,333.16168,-59.29976,east,885,18
+  """
+
+pub const never_synced_printed: Str = """
+  Kept 18 of 20 sightings, in 1 round. Angles are in arcseconds.
+  RMS miss: 359301.2 without the model, and 12.1 with it.
+
+  Term      Value  Uncertainty  Meaning
+  IH    -431200.4          3.1  index error in hour angle
+  ID       5200.0          7.0  index error in declination
+  CH        637.6          3.3  collimation error
+  NP       -301.5          7.0  axes not perpendicular
+  MA       2899.7          7.9  polar axis east of the north pole
+  ME      -1809.1          4.5  polar axis below the north pole
+
+  Line  Star   Altitude  East  North  Total  Verdict
+     2  S0        21.5°     3      1      3  kept
+     3  S1        46.4°     0      2      2  kept
+     4  S2        16.7°   -10      0     10  kept
+     5  S3        23.4°     2      3      4  kept
+     6  S4        24.6°    -1      7      7  kept
+     7  S5        17.3°     8     -4      9  kept
+     8  S6        59.7°    -6      3      6  kept
+     9  S7        38.5°    13      6     14  kept
+    10  S8        17.7°    -4     -1      4  kept
+    11  S9        54.8°    -3    -11     11  kept
+    12  S10       33.8°   -20     -7     21  kept
+    13  S11       30.1°     1      5      6  kept
+    14  S12       59.6°     2     -8      8  kept
+    15  S13       46.3°     4     -3      5  kept
+    16  S14       38.3°     2     27     27  kept
+    17  S15       15.7°     5      4      7  kept
+    18  S16       37.9°    16      9     18  kept
+    19  S17       39.8°    -3    -18     18  kept
+    20  again     16.7°   -11      1     11  repeats line 4
+    21  S5        17.3°     8     -4      9  repeats line 7
+
+  # Pointing model, in arcseconds. True position = mount reading + corrections.
+  IH=-431200.4
+  ID=5200.0
+  CH=637.6
+  NP=-301.5
+  MA=2899.7
+  ME=-1809.1
+  """
+
+// Exactly half of these are on the side that auto wouldn't choose.
+pub const half_unusual: Str = """
+  star,time,latitude,longitude,star_ra,star_dec,mount_ra,mount_dec,pier
+  S0,2027-01-06T20:02:17Z,45,0,42.68526,-10.96047,42.77874,-10.82314,east
+  S1,2027-01-06T20:03:54Z,45,0,333.28742,11.75950,333.38049,11.78036,west
+  S2,2027-01-06T20:05:46Z,45,0,71.31551,12.81325,71.38971,12.95124,west
+  S3,2027-01-06T20:09:37Z,45,0,85.00603,40.51823,85.10735,40.64227,east
+  S4,2027-01-06T20:10:53Z,45,0,325.99975,24.03440,326.06215,24.03025,east
+  S5,2027-01-06T20:14:12Z,45,0,143.82974,69.24115,144.18103,69.29064,east
+  S6,2027-01-06T20:17:17Z,45,0,115.28476,0.90997,115.33295,1.04445,west
+  S7,2027-01-06T20:20:49Z,45,0,19.84803,-6.31658,19.95407,-6.22075,west
+  S8,2027-01-06T20:24:43Z,45,0,340.61163,41.20246,340.61260,41.20449,east
+  S9,2027-01-06T20:26:38Z,45,0,133.62004,38.55440,133.75682,38.63551,east
+  S10,2027-01-06T20:30:37Z,45,0,71.64416,18.69261,71.71449,18.82541,west
+  S11,2027-01-06T20:32:25Z,45,0,59.17820,15.08755,59.24935,15.22233,east
+  S12,2027-01-06T20:35:52Z,45,0,6.56301,12.27927,6.63424,12.33619,east
+  S13,2027-01-06T20:37:07Z,45,0,62.95222,27.02058,63.01553,27.14811,east
+  S14,2027-01-06T20:40:32Z,45,0,107.25293,27.59357,107.35049,27.71940,west
+  S15,2027-01-06T20:42:59Z,45,0,353.51437,43.69737,353.49915,43.71139,west
+  """
+
+pub const half_unusual_printed: Str = """
+  Kept 16 of 16 sightings, in 1 round. Angles are in arcseconds.
+  RMS miss: 432.5 without the model, and 10.9 with it.
+
+  Term   Value  Uncertainty  Meaning
+  IH     295.0          2.5  index error in hour angle
+  ID      -0.5          2.1  index error in declination
+  CH      -0.6          3.4  collimation error
+  NP       7.3          7.5  axes not perpendicular
+  MA     176.0          2.8  polar axis east of the north pole
+  ME    -418.7          2.8  polar axis below the north pole
+
+  Line  Star  Altitude  East  North  Total  Verdict
+     2  S0       33.9°    -2     -1      2  kept
+     3  S1       19.7°    11     12     16  kept
+     4  S2       52.0°    -6      0      6  kept
+     5  S3       63.1°     7     -7     10  kept
+     6  S4       21.6°    -3      8      8  kept
+     7  S5       40.0°     1      5      5  kept
+     8  S6       18.2°    -5     13     13  kept
+     9  S7       31.4°     2     -9      9  kept
+    10  S8       39.2°    10      6     11  kept
+    11  S9       32.0°   -10     -4     11  kept
+    12  S10      59.8°   -10     -6     12  kept
+    13  S11      59.8°     2     17     17  kept
+    14  S12      37.4°     0      0      1  kept
+    15  S13      71.1°    -2      0      2  kept
+    16  S14      46.3°    -1     18     18  kept
+    17  S15      45.8°    11     -4     12  kept
+
+  # Pointing model, in arcseconds. True position = mount reading + corrections.
+  IH=295.0
+  ID=-0.5
+  CH=-0.6
+  NP=7.3
+  MA=176.0
+  ME=-418.7
+  """
+
+// The wrong star's position of date rounds to another arcsecond between its two sightings.
+pub const wrong_twice_in_j2000: Str = """
+  star,time,latitude,longitude,star_ra,star_dec,mount_ra,mount_dec,pier,equinox
+  S0,2027-01-06T20:03:35Z,45,0,29.74719,-17.95900,29.90259,-17.75781,east,
+  S1,2027-01-06T20:07:05Z,45,0,317.11120,30.89585,317.18850,30.93658,east,
+  S2,2027-01-06T20:08:30Z,45,0,292.75639,44.17791,292.83630,44.18662,east,
+  S3,2027-01-06T20:11:51Z,45,0,341.25805,37.15025,341.29311,37.22683,east,
+  S4,2027-01-06T20:15:29Z,45,0,354.12845,-3.83161,354.27981,-3.70797,east,
+  S5,2027-01-06T20:17:47Z,45,0,329.80777,31.30321,329.86374,31.36338,east,
+  S6,2027-01-06T20:21:32Z,45,0,324.50621,43.47143,324.53045,43.50465,east,
+  S7,2027-01-06T20:23:14Z,45,0,358.61812,17.74455,358.70012,17.86170,east,
+  S8,2027-01-06T20:26:12Z,45,0,37.75096,-21.14732,37.91187,-20.93736,east,
+  S9,2027-01-06T20:29:36Z,45,0,329.13168,31.48014,329.19462,31.53147,east,
+  S10,2027-01-06T20:32:23Z,45,0,339.45808,37.90481,339.49537,37.96963,east,
+  S11,2027-01-06T20:33:38Z,45,0,42.82844,13.45194,42.92119,13.63955,east,
+  Wrong,2027-01-06T21:00:00Z,45,0,06:06:44.4,+26:22:38,92.05544,26.43329,west,J2000
+  Wrong,2027-01-06T21:04:00Z,45,0,06:06:44.4,+26:22:38,92.05544,26.43329,west,J2000
+  """
+
+pub const wrong_twice_in_j2000_printed: Str = """
+  Kept 14 of 14 sightings, in 1 round. Angles are in arcseconds.
+  RMS miss: 425.3 without the model, and 16.6 with it.
+
+  Warning: the other sightings can't check line 14.
+  Warning: the other sightings can't check line 15.
+  A wrong star there could spoil the model. Take more nearby, on that side of the pier.
+
+  Term   Value  Uncertainty  Meaning
+  IH     100.3          6.4  index error in hour angle
+  ID    -253.9          9.2  index error in declination
+  CH     290.5          7.7  collimation error
+  NP     -98.8         12.1  axes not perpendicular
+  MA     191.7         11.1  polar axis east of the north pole
+  ME    -424.3          6.1  polar axis below the north pole
+
+  Line  Star   Altitude  East  North  Total  Verdict
+     2  S0        25.1°    -9     -3     10  kept
+     3  S1        20.7°    10    -13     16  kept
+     4  S2        15.9°   -16    -22     27  kept
+     5  S3        39.7°     8      2      8  kept
+     6  S4        20.4°    15    -14     21  kept
+     7  S5        27.6°   -11     13     17  kept
+     8  S6        30.8°   -17    -22     27  kept
+     9  S7        38.1°     8     15     17  kept
+    10  S8        22.5°   -13     -1     13  kept
+    11  S9        25.3°     0      0      0  kept
+    12  S10       35.5°     8      8     11  kept
+    13  S11       56.9°    13      7     15  kept
+    14  Wrong     59.1°    -3    -15     15  kept
+    15  Wrong     59.7°    -1    -15     15  kept
+
+  # Pointing model, in arcseconds. True position = mount reading + corrections.
+  IH=100.3
+  ID=-253.9
+  CH=290.5
+  NP=-98.8
+  MA=191.7
+  ME=-424.3
+  """
