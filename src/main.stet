@@ -5,6 +5,7 @@ import ./aim
 import ./fit
 import ./model
 import ./model_file
+import ./quality { Quality }
 import ./report
 import ./rounds
 import ./sightings
@@ -172,7 +173,7 @@ fn save(destination: Path, contents: Str) {
 }
 
 spec fn may_give(outcome: rounds.Outcome, options: Options) -> Bool {
-  options.allow_poor or not report.is_poor(outcome)
+  options.allow_poor or not Quality(outcome).is_poor()
 }
 
 fn run_fit(options: Options) {
@@ -205,8 +206,11 @@ fn run_fit(options: Options) {
 
   claim before print(text) {
     any rounds.settle(_) returned outcome {
-      text
-        == if options.out is none { report.with_model_file(outcome) } else { report.text(outcome) }
+      if options.out is none {
+        text == report.with_model_file(outcome, Quality(outcome))
+      } else {
+        text == report.text(outcome, Quality(outcome))
+      }
     }
   }
 
@@ -235,16 +239,17 @@ fn run_fit(options: Options) {
   // This waits for the end of the input, since whatever sends that may be writing the file too.
   if destination is some(path) { check_replaceable(path) }
   outcome = fit_model(all)
-  if not options.allow_poor and report.is_poor(outcome) {
-    fail Failure { exit: :refused, message: report.poor(outcome) }
+  figures = Quality(outcome)
+  if figures.is_poor() and not options.allow_poor {
+    fail Failure { exit: :refused, message: report.poor(figures) }
   }
 
   if destination is some(path) {
     // This comes first, since a reader such as `head` may end the program while it prints.
     save(path, report.model_file(outcome.fit.terms))
-    print(report.text(outcome))
+    print(report.text(outcome, figures))
   } else {
-    print(report.with_model_file(outcome))
+    print(report.with_model_file(outcome, figures))
   }
 }
 

@@ -5,10 +5,11 @@ import ./aim
 import ./angle
 import ./fit
 import ./model { Term, Terms }
+import ./quality { Quality, rms_limit, uncertainty_limit }
 import ./rounds { Entry, Outcome, TooFew, Verdict }
 import ./sightings { Aliases, PierSide }
 
-pub fn text(outcome: Outcome) -> Text {
+pub fn text(outcome: Outcome, figures: Quality) -> Text {
   // If sightings on a side of the pier were thrown out, the model rests on others from that side,
   // or else the report says that it doesn't.
   claim every entry in outcome.entries {
@@ -23,7 +24,11 @@ pub fn text(outcome: Outcome) -> Text {
   // stars are rising, or else the report says that the sides may be swapped.
   claim has_usual_sides(outcome.entries) or result.contains(swapped_warning)
 
-  [summary(outcome) + warnings(outcome), term_table(outcome), residual_table(outcome)].join("\n")
+  [
+    summary(outcome, figures) + warnings(outcome),
+    term_table(outcome),
+    residual_table(outcome),
+  ].join("\n")
 }
 
 spec fn has_usual_sides(entries: [Entry]) -> Bool {
@@ -33,10 +38,10 @@ spec fn has_usual_sides(entries: [Entry]) -> Bool {
   kept.all(entry => entry.sighting.pier == :east) or 2 * unusual <= kept.size
 }
 
-pub fn with_model_file(outcome: Outcome) -> Text {
-  claim result.starts_with(text(outcome))
+pub fn with_model_file(outcome: Outcome, figures: Quality) -> Text {
+  claim result.starts_with(text(outcome, figures))
 
-  "{text(outcome)}\n{model_file(outcome.fit.terms)}"
+  "{text(outcome, figures)}\n{model_file(outcome.fit.terms)}"
 }
 
 const heading = "# Pointing model, in arcseconds. True position = mount reading + corrections."
@@ -57,42 +62,13 @@ pub fn model_file(terms: Terms) -> Text {
   file
 }
 
-fn summary(outcome: Outcome) -> Text {
-  kept = rounds.kept_observations(outcome.entries)
-  before = rms_miss(kept, model.perfect_mount).to_fixed(1)
-  after = rms_miss(kept, outcome.fit.terms)
-  counts = "Kept {kept.size} of {outcome.entries.size} sightings"
+fn summary(outcome: Outcome, figures: Quality) -> Text {
+  kept = outcome.entries.count(entry => entry.is_kept())
+  (before, after) = (figures.rms_without_model.to_fixed(1), figures.rms_with_model.to_fixed(1))
+  counts = "Kept {kept} of {outcome.entries.size} sightings"
   "{counts}, in {outcome.rounds.with_noun("round", "rounds")}. Angles are in arcseconds.\n"
-    + "RMS miss: {before} without the model, and {after.to_fixed(1)} with it.\n"
-    + if is_over_a_limit(after, outcome.fit) { "Warning: this fit is poor.\n" } else { "" }
-}
-
-// In arcseconds. A fit with a figure that's over its limit is poor.
-const rms_limit = 120.0
-const uncertainty_limit = 600.0
-
-pub fn is_poor(outcome: Outcome) -> Bool {
-  // It's the RMS of the kept sightings, and each of the six terms counts.
-  claim {
-    rms = rms_miss(rounds.kept_observations(outcome.entries), outcome.fit.terms)
-    result
-      == (is_over(rms, 120.0) or any at in 0..6 { is_over(outcome.fit.uncertainties[at], 600.0) })
-  }
-
-  is_over_a_limit(rms_with_model(outcome), outcome.fit)
-}
-
-fn is_over_a_limit(rms: F64, fitted: fit.Fit) -> Bool {
-  is_over(rms, rms_limit) or not unsure_terms(fitted).is_empty()
-}
-
-fn unsure_terms(fitted: fit.Fit) -> List<Term> {
-  Term.all.filter(term => is_over(fitted.uncertainties[Int(term)], uncertainty_limit))
-}
-
-// Goes by what the report would print, so that a figure of 120.0 is never said to be over 120.0.
-fn is_over(figure: F64, limit: F64) -> Bool {
-  not (figure.to_fixed(1).to_float() is some(printed) and printed <= limit)
+    + "RMS miss: {before} without the model, and {after} with it.\n"
+    + if figures.is_poor() { "Warning: this fit is poor.\n" } else { "" }
 }
 
 // Each comes after a blank line.
@@ -213,15 +189,6 @@ fn can_check(fitted: fit.Fit, entries: [Entry]) -> Bool {
   fitted.can_check(rounds.kept_observations(entries))
 }
 
-fn rms_with_model(outcome: Outcome) -> F64 {
-  rms_miss(rounds.kept_observations(outcome.entries), outcome.fit.terms)
-}
-
-fn rms_miss(observations: [model.Observation], terms: Terms) -> F64 {
-  squares = observations.sum(observation => observation.separation(terms).powi(2))
-  (squares / F64(observations.size)).sqrt()
-}
-
 fn term_table(outcome: Outcome) -> Text {
   unicode.format_table(term_rows(outcome.fit), [:left, :right, :right])
 }
@@ -296,18 +263,18 @@ pub fn too_few(refusal: TooFew) -> Text {
 }
 
 // Says which figures make a fit poor, and what the astronomer can do about them.
-pub fn poor(outcome: Outcome) -> Text {
+pub fn poor(figures: Quality) -> Text {
   var message = "the fit is poor. Angles are in arcseconds."
-  rms = rms_with_model(outcome)
-  if is_over(rms, rms_limit) {
-    message.add("\n  The RMS miss with the model is {against_limit(rms, rms_limit)}.")
+  if figures.has_large_rms() {
+    rms = against_limit(figures.rms_with_model, rms_limit)
+    message.add("\n  The RMS miss with the model is {rms}.")
     message.add("\n  To mend that, check the pier sides, the units and the sign of the longitude.")
   }
 
-  unsure = unsure_terms(outcome.fit)
+  unsure = figures.unsure_terms()
   for term in unsure {
-    figures = against_limit(outcome.fit.uncertainties[Int(term)], uncertainty_limit)
-    message.add("\n  The uncertainty of {term.code} is {figures}.")
+    uncertainty = against_limit(figures.uncertainties[Int(term)], uncertainty_limit)
+    message.add("\n  The uncertainty of {term.code} is {uncertainty}.")
   }
 
   if not unsure.is_empty() {

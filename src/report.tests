@@ -12,11 +12,7 @@ test "a term is rounded to a tenth, and is never a negative zero" {
   expect term_value(terms, :collimation) == "-12.3"
 }
 
-test "a figure is over its limit only if it's printed as more" {
-  for (figure, limit) in [(120.0, 120.0), (120.049, 120.0), (600.0, 600.0), (600.049, 600.0)] {
-    expect not is_over(figure, limit) and is_over(figure + 0.051, limit)
-  }
-}
+pub fn text_of(outcome: Outcome) -> Text { text(outcome, Quality(outcome)) }
 
 // Joins two lists, and numbers their lines afresh.
 fn in_one_file(first: [Sighting], second: [Sighting]) -> List<Sighting> {
@@ -26,7 +22,7 @@ fn in_one_file(first: [Sighting], second: [Sighting]) -> List<Sighting> {
 }
 
 fn is_flagged(outcome: Outcome, at: Int) -> Bool {
-  not outcome.entries[at].is_kept() or text(outcome).contains("can't check line {at + 2}.")
+  not outcome.entries[at].is_kept() or text_of(outcome).contains("can't check line {at + 2}.")
 }
 
 test "a wrong star doesn't go unnoticed if it's the only one in the north" {
@@ -299,7 +295,7 @@ test "a side is warned of just if the report shows an outlier there, and nothing
   mishaps: List<Mishap>,
 ) {
   made = lopsided_night(seed, side, mishaps.first_items(4))
-  printed = text(rounds.settle(made))
+  printed = text_of(rounds.settle(made))
   rows = printed.lines().last_items(made.size)[..made.size - 16]
   is_lost = rows.any(row => row.contains("outlier")) and not rows.any(row => row.ends_with("kept"))
   expect printed.count("was thrown out") == if is_lost { 1 } else { 0 }
@@ -310,7 +306,7 @@ test "a side is warned of just if the report shows an outlier there, and nothing
 }
 
 fn is_said_to_be_swapped(outcome: Outcome) -> Bool {
-  text(outcome).contains(
+  text_of(outcome).contains(
     "\n\nWarning: east and west may be swapped. A star that's still rising usually has pier west.\n\nTerm "
   )
 }
@@ -367,7 +363,7 @@ test "rising stars on the east are only warned of if a sighting on the west is k
 
 // Returns the two figures in the report's second line: without the model, and with it.
 fn rms_figures(outcome: Outcome) -> List<F64> {
-  text(outcome).lines()[1].words().filter_map(word => word.to_float())
+  text_of(outcome).lines()[1].words().filter_map(word => word.to_float())
 }
 
 test "a mount that's a quarter turn out along the equator misses by a quarter turn" {
