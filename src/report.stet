@@ -7,7 +7,8 @@ import ./fit
 import ./model { Term, Terms }
 import ./quality { Quality, rms_limit, uncertainty_limit }
 import ./rounds { Entry, Outcome, TooFew, Verdict }
-import ./sightings { Aliases, PierSide }
+import ./sightings { PierSide }
+import ./warnings
 
 pub fn text(outcome: Outcome, figures: Quality) -> Text {
   // If sightings on a side of the pier were thrown out, the model rests on others from that side,
@@ -22,20 +23,13 @@ pub fn text(outcome: Outcome, figures: Quality) -> Text {
 
   // If the mount flips, then at least half of the kept sightings are on the west just when their
   // stars are rising, or else the report says that the sides may be swapped.
-  claim has_usual_sides(outcome.entries) or result.contains(swapped_warning)
+  claim warnings.has_usual_sides(outcome.entries) or result.contains(swapped_warning)
 
   [
-    summary(outcome, figures) + warnings(outcome),
+    summary(outcome, figures) + warning_paragraphs(outcome),
     term_table(outcome),
     residual_table(outcome),
   ].join("\n")
-}
-
-spec fn has_usual_sides(entries: [Entry]) -> Bool {
-  kept = entries.filter(entry => entry.verdict is :kept)
-  unusual =
-    kept.count(entry => (entry.sighting.pier == :west) != (entry.sighting.star.hour_angle < 0))
-  kept.all(entry => entry.sighting.pier == :east) or 2 * unusual <= kept.size
 }
 
 pub fn with_model_file(outcome: Outcome, figures: Quality) -> Text {
@@ -72,19 +66,19 @@ fn summary(outcome: Outcome, figures: Quality) -> Text {
 }
 
 // Each comes after a blank line.
-fn warnings(outcome: Outcome) -> Text {
+fn warning_paragraphs(outcome: Outcome) -> Text {
   var all = unchecked_warning(outcome)
   for side in PierSide.all {
-    if is_lost(outcome.entries, side) { all.add("\n{lost_side_warning(side)}\n") }
+    if warnings.is_lost(outcome.entries, side) { all.add("\n{lost_side_warning(side)}\n") }
   }
 
-  if may_be_swapped(outcome.entries) { all.add("\n{swapped_warning}\n") }
+  if warnings.may_be_swapped(outcome.entries) { all.add("\n{swapped_warning}\n") }
   all
 }
 
 fn unchecked_warning(outcome: Outcome) -> Text {
   var lines = ""
-  for line in unchecked_lines(outcome) {
+  for line in warnings.unchecked_lines(outcome) {
     lines.add("Warning: the other sightings can't check line {line}.\n")
   }
 
@@ -92,102 +86,13 @@ fn unchecked_warning(outcome: Outcome) -> Text {
   "\n{lines}A wrong star there could spoil the model. Take more nearby, on that side of the pier.\n"
 }
 
-// Whether a side has an outlier and no kept sighting.
-fn is_lost(entries: [Entry], side: PierSide) -> Bool {
-  entries.any(entry => entry.sighting.pier == side and entry.verdict is :outlier(_))
-    and not entries.any(entry => entry.sighting.pier == side and entry.is_kept())
-}
-
 fn lost_side_warning(side: PierSide) -> Text {
   "Warning: every sighting on the {side.name} of the pier was thrown out. "
     + "Take more there before you load the model."
 }
 
-// A night that's all on the east may be a fork mount's, so its sides say nothing.
-fn may_be_swapped(entries: [Entry]) -> Bool {
-  claim result == not has_usual_sides(entries)
-
-  kept = entries.filter(entry => entry.is_kept())
-  unusual = kept.count(entry => entry.sighting.pier != sightings.usual_side(entry.sighting.star))
-  kept.any(entry => entry.sighting.pier == :west) and 2 * unusual > kept.size
-}
-
 const swapped_warning =
   "Warning: east and west may be swapped. A star that's still rising usually has pier west."
-
-// A sighting may be wrong by itself. But if it's of the wrong star, that star's other sightings are
-// likely to be too, so they can't vouch for it. Sightings are judged together by position of date,
-// and again with all the positions of date that their J2000 star has had.
-fn unchecked_lines(outcome: Outcome) -> List<Int> {
-  // Those are the only ones, and each is there once, in order.
-  claim {
-    all = outcome.entries.filter(entry => entry.is_kept())
-    found = sightings.find_aliases(outcome.entries.map(entry => entry.sighting))
-    unchecked = all.filter(entry => {
-      is_of_unchecked_star(outcome.fit, all, entry, Map())
-        or is_of_unchecked_star(outcome.fit, all, entry, found)
-        or not can_check(outcome.fit, [entry])
-    })
-
-    result == unchecked.map(entry => entry.sighting.line)
-  }
-
-  kept = outcome.entries.filter(entry => entry.is_kept())
-  aliases = sightings.find_aliases(outcome.entries.map(entry => entry.sighting))
-  positions = unchecked_stars(outcome.fit, kept, Map())
-  stars = unchecked_stars(outcome.fit, kept, aliases)
-  kept
-    .filter(entry => {
-      positions.has(entry.sighting.star_id(Map()))
-        or stars.has(entry.sighting.star_id(aliases))
-        or not can_check(outcome.fit, [entry])
-    })
-    .map(entry => entry.sighting.line)
-}
-
-spec fn is_of_unchecked_star(
-  fitted: fit.Fit,
-  kept: [Entry],
-  entry: Entry,
-  aliases: Aliases,
-) -> Bool {
-  star = kept.filter(other => other.sighting.star_id(aliases) == entry.sighting.star_id(aliases))
-  star.size > 1 and not can_check(fitted, star)
-}
-
-fn unchecked_stars(fitted: fit.Fit, kept: [Entry], aliases: Aliases) -> Set<sightings.StarId> {
-  claim every entry in kept {
-    result.has(entry.sighting.star_id(aliases))
-      == is_of_unchecked_star(fitted, kept, entry, aliases)
-  }
-
-  var stars = Set<sightings.StarId>()
-  groups = kept.group_by(entry => entry.sighting.star_id(aliases))
-  prove every entry in kept {
-    groups.has(entry.sighting.star_id(aliases))
-      and identical(
-        groups[entry.sighting.star_id(aliases)],
-        kept.filter(other => other.sighting.star_id(aliases) == entry.sighting.star_id(aliases)),
-      )
-  }
-
-  for star_id, entries in groups {
-    invariant every seen in stars { not _rest.has(seen) }
-    invariant every seen, group in groups {
-      if not _rest.has(seen) {
-        stars.has(seen) == (group.size > 1 and not can_check(fitted, group))
-      }
-    }
-
-    if entries.size > 1 and not can_check(fitted, entries) { stars.add(star_id) }
-  }
-
-  stars
-}
-
-fn can_check(fitted: fit.Fit, entries: [Entry]) -> Bool {
-  fitted.can_check(rounds.kept_observations(entries))
-}
 
 fn term_table(outcome: Outcome) -> Text {
   unicode.format_table(term_rows(outcome.fit), [:left, :right, :right])
