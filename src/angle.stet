@@ -109,3 +109,9 @@ pub fn in_degrees(declination: Latitude) -> Text {
 fn with_colons(seconds: Int) -> Text {
   "{(seconds / 3600).zero_pad(2)}:{(seconds / 60 % 60).zero_pad(2)}:{(seconds % 60).zero_pad(2)}"
 }
+
+// Writes arcseconds to a tenth, such as "-237.8".
+pub fn in_tenths(arcseconds: F64) -> Text {
+  // Adding zero turns a negative zero into a plain one.
+  (arcseconds.round_to(1) + 0.0).to_fixed(1)
+}

@@ -181,7 +181,7 @@ fn run_fit(options: Options) {
   claim before save(path, contents) {
     options.out is some(out)
       and path == out.path()
-      and any rounds.settle(_) returned outcome { contents == report.model_file(outcome.fit.terms) }
+      and any rounds.settle(_) returned outcome { contents == model_file.text(outcome.fit.terms) }
   }
 
   // It's never saved over the sightings.
@@ -246,7 +246,7 @@ fn run_fit(options: Options) {
 
   if destination is some(path) {
     // This comes first, since a reader such as `head` may end the program while it prints.
-    save(path, report.model_file(outcome.fit.terms))
+    save(path, model_file.text(outcome.fit.terms))
     print(report.text(outcome, figures))
   } else {
     print(report.with_model_file(outcome, figures))

@@ -1,11 +1,31 @@
-// Reads a model file, as `report.model_file` wrote it or as the astronomer edited it.
+// Writes the file that the mount's software loads, and reads it back, perhaps edited by hand.
 import ./angle
 import ./model { Term, Terms }
 import ./sightings { InvalidInput }
 
-pub fn parse(text: Str) -> Terms {
+const heading = "# Pointing model, in arcseconds. True position = mount reading + corrections."
+
+pub fn text(terms: Terms) -> Text {
+  // Each of the six terms is there once, under its own name.
+  claim result
+    == "{heading}\n"
+      + "IH={angle.in_tenths(terms[0])}\n"
+      + "ID={angle.in_tenths(terms[1])}\n"
+      + "CH={angle.in_tenths(terms[2])}\n"
+      + "NP={angle.in_tenths(terms[3])}\n"
+      + "MA={angle.in_tenths(terms[4])}\n"
+      + "ME={angle.in_tenths(terms[5])}\n"
+
+  var file = "{heading}\n"
+  for term in Term.all { file.add("{term.code}={term_value(terms, term)}\n") }
+  file
+}
+
+pub fn term_value(terms: Terms, term: Term) -> Text { angle.in_tenths(terms[Int(term)]) }
+
+pub fn parse(contents: Str) -> Terms {
   var values = Map<Term, F64>()
-  for at, line in text.lines() {
+  for at, line in contents.lines() {
     if line.is_blank() or line.trim().starts_with("#") { continue }
     (term, value) = parse_line(line, at + 1)
     if values.has(term) { fail invalid_line(at + 1, "{term.code} is given twice") }

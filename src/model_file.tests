@@ -1,10 +1,15 @@
-import ./report
-
 const example: Str = embed "../examples/mount.model"
 
-fn problem(text: Str) -> Text {
-  _ = parse(text) catch e { return e.message }
+fn problem(contents: Str) -> Text {
+  _ = parse(contents) catch e { return e.message }
   "no problem"
+}
+
+test "a term is rounded to a tenth, and is never a negative zero" {
+  terms: Terms = [-0.04, 12.36, -12.34, 0.0, 0.0, 0.0]
+  expect term_value(terms, :hour_angle_index) == "0.0"
+  expect term_value(terms, :declination_index) == "12.4"
+  expect term_value(terms, :collimation) == "-12.3"
 }
 
 type Tenths = Int where -6_480_000 <= it <= 6_480_000
@@ -12,13 +17,13 @@ type Tenths = Int where -6_480_000 <= it <= 6_480_000
 test "a saved model reads back" (tenths: [Tenths; 6]) {
   var terms = model.perfect_mount
   for at, count in tenths { terms[at] = F64(count) / 10.0 }
-  expect parse(report.model_file(terms)) == terms
+  expect parse(text(terms)) == terms
 }
 
 test "a model may be edited by hand" {
-  text = "\u{feff}# IH=1\r\n\r\nME = -1800\r\n \t\r\n  # A note.\nMA=\t+2900.7 \n  NP=-648000\n"
+  edited = "\u{feff}# IH=1\r\n\r\nME = -1800\r\n \t\r\n  # A note.\nMA=\t+2900.7 \n  NP=-648000\n"
     + "CH=648000.0\nID=5.2e4\nIH=-.5"
-  expect parse(text) == [-0.5, 52_000.0, 648_000.0, -648_000.0, 2900.7, -1800.0]
+  expect parse(edited) == [-0.5, 52_000.0, 648_000.0, -648_000.0, 2900.7, -1800.0]
 }
 
 test "a missing or repeated term is refused, by its name" {

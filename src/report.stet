@@ -1,10 +1,11 @@
-// The text that the astronomer reads, and the file that the mount's software loads.
+// The text that the astronomer reads.
 import csv
 import unicode
 import ./aim
 import ./angle
 import ./fit
 import ./model { Term, Terms }
+import ./model_file
 import ./quality { Quality, rms_limit, uncertainty_limit }
 import ./rounds { Entry, Outcome, TooFew, Verdict }
 import ./sightings { PierSide }
@@ -35,25 +36,7 @@ pub fn text(outcome: Outcome, figures: Quality) -> Text {
 pub fn with_model_file(outcome: Outcome, figures: Quality) -> Text {
   claim result.starts_with(text(outcome, figures))
 
-  "{text(outcome, figures)}\n{model_file(outcome.fit.terms)}"
-}
-
-const heading = "# Pointing model, in arcseconds. True position = mount reading + corrections."
-
-pub fn model_file(terms: Terms) -> Text {
-  // Each of the six terms is there once, under its own name.
-  claim result
-    == "{heading}\n"
-      + "IH={in_tenths(terms[0])}\n"
-      + "ID={in_tenths(terms[1])}\n"
-      + "CH={in_tenths(terms[2])}\n"
-      + "NP={in_tenths(terms[3])}\n"
-      + "MA={in_tenths(terms[4])}\n"
-      + "ME={in_tenths(terms[5])}\n"
-
-  var file = "{heading}\n"
-  for term in Term.all { file.add("{term.code}={term_value(terms, term)}\n") }
-  file
+  "{text(outcome, figures)}\n{model_file.text(outcome.fit.terms)}"
 }
 
 fn summary(outcome: Outcome, figures: Quality) -> Text {
@@ -104,23 +87,16 @@ fn term_rows(fitted: fit.Fit) -> List<List<Text>> {
   claim every at, code in ["IH", "ID", "CH", "NP", "MA", "ME"] {
     result[at + 1].size == 4
       and result[at + 1][0] == code
-      and result[at + 1][1] == in_tenths(fitted.terms[at])
+      and result[at + 1][1] == angle.in_tenths(fitted.terms[at])
   }
 
   var rows: List<List<Text>> = [["Term", "Value", "Uncertainty", "Meaning"]]
   for term in Term.all {
     uncertainty = fitted.uncertainties[Int(term)].to_fixed(1)
-    rows.push([term.code, term_value(fitted.terms, term), uncertainty, term.meaning])
+    rows.push([term.code, model_file.term_value(fitted.terms, term), uncertainty, term.meaning])
   }
 
   rows
-}
-
-fn term_value(terms: Terms, term: Term) -> Text { in_tenths(terms[Int(term)]) }
-
-fn in_tenths(arcseconds: F64) -> Text {
-  // Adding zero turns a negative zero into a plain one.
-  (arcseconds.round_to(1) + 0.0).to_fixed(1)
 }
 
 fn residual_table(outcome: Outcome) -> Text {

@@ -3,13 +3,6 @@ import ./made_up { Night }
 import ./sightings { Sighting }
 import ./sky { Air }
 
-test "a term is rounded to a tenth, and is never a negative zero" {
-  terms: Terms = [-0.04, 12.36, -12.34, 0.0, 0.0, 0.0]
-  expect term_value(terms, :hour_angle_index) == "0.0"
-  expect term_value(terms, :declination_index) == "12.4"
-  expect term_value(terms, :collimation) == "-12.3"
-}
-
 pub fn text_of(outcome: Outcome) -> Text { text(outcome, Quality(outcome)) }
 
 // Returns the two figures in the report's second line: without the model, and with it.
