@@ -115,3 +115,6 @@ pub fn in_tenths(arcseconds: F64) -> Text {
   // Adding zero turns a negative zero into a plain one.
   (arcseconds.round_to(1) + 0.0).to_fixed(1)
 }
+
+// Writes an altitude to a tenth of a degree, such as "-63.9".
+pub fn in_decimal_degrees(altitude: Int) -> Text { (F64(altitude) / F64(degree)).to_fixed(1) }

@@ -2,6 +2,7 @@
 import cli
 import io
 import ./aim
+import ./aim_csv
 import ./fit
 import ./model
 import ./model_file
@@ -259,7 +260,7 @@ fn run_aim(source: Path?, model_path: Path) -> Bool {
   claim before print(text) {
     any model_file.parse(_) returned terms {
       any sightings.parse_targets(_) returned targets {
-        text == report.answers(targets.map(target => aim.answer(target, terms)))
+        text == aim_csv.text(targets.map(target => aim.answer(target, terms)))
       }
     }
   }
@@ -268,7 +269,7 @@ fn run_aim(source: Path?, model_path: Path) -> Bool {
 
   terms = read_model(model_path)
   answers = read_targets(source).map(target => aim.answer(target, terms))
-  print(report.answers(answers))
+  print(aim_csv.text(answers))
   answers.all(answer => answer.verdict is :aimed(_))
 }
 

@@ -1,7 +1,5 @@
-// The text that the astronomer reads.
-import csv
+// Puts a fit into words: its report, or the reason that it was refused.
 import unicode
-import ./aim
 import ./angle
 import ./fit
 import ./model { Term, Terms }
@@ -106,7 +104,7 @@ fn residual_table(outcome: Outcome) -> Text {
 }
 
 fn residual_row(entry: Entry, terms: Terms) -> List<Text> {
-  altitude = altitude_text(entry.sighting.altitude())
+  altitude = angle.in_decimal_degrees(entry.sighting.altitude())
   var row: List<Text> = ["{entry.sighting.line}", entry.sighting.name, "{altitude}°"]
   if entry.observation() is some(observation) {
     residual = observation.residual(terms)
@@ -118,8 +116,6 @@ fn residual_row(entry: Entry, terms: Terms) -> List<Text> {
   row.push(describe(entry.verdict))
   row
 }
-
-fn altitude_text(altitude: Int) -> Text { (F64(altitude) / F64(angle.degree)).to_fixed(1) }
 
 fn describe(verdict: Verdict) -> Text {
   match verdict {
@@ -168,45 +164,3 @@ pub fn poor(figures: Quality) -> Text {
 fn against_limit(figure: F64, limit: F64) -> Text {
   "{figure.to_fixed(1)}, and the limit is {limit.to_fixed(1)}"
 }
-
-// Says where to send the mount for each target, as CSV.
-pub fn answers(answered: [aim.Answer]) -> Text {
-  var out = csv.Writer.for_programs(',', line_ending: :lf)
-  out.write_row(["line", "star", "altitude", "pier", "mount_ra", "mount_dec", "miss", "verdict"])
-  for answer in answered { out.write_row(answer_row(answer)) }
-  out.take_text()
-}
-
-fn answer_row(answer: aim.Answer) -> List<Text> {
-  // The side is the target's, and the position is the one that it was aimed at, or else blank.
-  claim result.size == 8 and result[3] == answer.target.pier.name
-  claim if answer.verdict is :aimed(at) {
-    result[4] == angle.in_hours(at.right_ascension)
-      and result[5] == angle.in_degrees(at.declination)
-  } else {
-    result[4] == "" and result[5] == ""
-  }
-
-  (right_ascension, declination, verdict): (Text, Text, Text) = match answer.verdict {
-    :aimed(at) => (angle.in_hours(at.right_ascension), angle.in_degrees(at.declination), "aimed")
-    :below_horizon => ("", "", "below the horizon")
-    :out_of_reach => ("", "", "out of reach")
-  }
-
-  target = answer.target
-  miss = if answer.miss is some(total) { "{total}" } else { "" }
-  [
-    "{target.line}",
-    shown_name(target.name),
-    altitude_text(target.altitude()),
-    target.pier.name,
-    right_ascension,
-    declination,
-    miss,
-    verdict,
-  ]
-}
-
-// A table makes a name safe for a terminal, so going through one gives it just as the report has
-// it.
-fn shown_name(name: Str) -> Text { unicode.format_table([[name]], []).trim_suffix("\n") }
