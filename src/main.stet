@@ -4,7 +4,7 @@ import io
 import ./aim
 import ./aim_csv
 import ./fit
-import ./model
+import ./input { InvalidInput }
 import ./model_file
 import ./quality { Quality }
 import ./report
@@ -65,30 +65,11 @@ fn is_output_stream(path: Path) -> Bool {
     | "/proc/self/fd/2"
 }
 
-fn read_bytes(source: Path?) -> List<u8> {
-  io.reader_or_stdin(source).read_all() catch e {
-    fail Failure { exit: :bad_input, message: "{e}" }
-  }
-}
+fn read_bytes(source: Path?) -> List<u8> { io.reader_or_stdin(source).read_all() }
 
-fn read_sightings(source: Path?) -> List<sightings.Sighting> {
-  bytes = read_bytes(source)
-  text = bytes.utf8() else fail Failure { exit: :bad_input, message: "the sightings aren't UTF-8" }
-  sightings.parse(text) catch e { fail Failure { exit: :bad_input, message: e.message } }
-}
-
-fn read_targets(source: Path?) -> List<sightings.Target> {
-  bytes = read_bytes(source)
-  text = bytes.utf8() else fail Failure { exit: :bad_input, message: "the targets aren't UTF-8" }
-  sightings.parse_targets(text) catch e { fail Failure { exit: :bad_input, message: e.message } }
-}
-
-fn read_model(path: Path) -> model.Terms { parse_model(read_bytes(path)) }
-
-fn parse_model(bytes: [u8]) -> model.Terms {
-  // A stray byte does no harm in a comment, and anywhere else its line is refused.
-  text = bytes.utf8_lossy()
-  model_file.parse(text) catch e { fail Failure { exit: :bad_input, message: e.message } }
+// `rows` says what the file holds, for the message.
+fn read_csv(source: Path?, rows: Str) -> Text {
+  read_bytes(source).into_text() else fail InvalidInput { message: "the {rows} aren't UTF-8" }
 }
 
 fn fit_model(all: [sightings.Sighting]) -> rounds.Outcome {
@@ -160,9 +141,7 @@ fn may_replace(path: Path) -> Bool {
     return false
   }
 
-  if contents.is_empty() { return true }
-  _ = parse_model(contents) catch _ { return false }
-  true
+  contents.is_empty() or model_file.is_model(contents)
 }
 
 fn save(destination: Path, contents: Str) {
@@ -235,7 +214,7 @@ fn run_fit(options: Options) {
 
   (source, destination) = (options.sightings.path(), options.out?.path())
   if destination is some(path) { check_destination(source, path) }
-  all = read_sightings(source)
+  all = sightings.parse(read_csv(source, "sightings"))
 
   // This waits for the end of the input, since whatever sends that may be writing the file too.
   if destination is some(path) { check_replaceable(path) }
@@ -267,8 +246,9 @@ fn run_aim(source: Path?, model_path: Path) -> Bool {
 
   claim if succeeds { print returned _ }
 
-  terms = read_model(model_path)
-  answers = read_targets(source).map(target => aim.answer(target, terms))
+  terms = model_file.from_bytes(read_bytes(model_path))
+  targets = sightings.parse_targets(read_csv(source, "targets"))
+  answers = targets.map(target => aim.answer(target, terms))
   print(aim_csv.text(answers))
   answers.all(answer => answer.verdict is :aimed(_))
 }
@@ -300,7 +280,14 @@ fn run(options: Options) -> u8 {
 
 fn main() -> u8 {
   options = cli.read<Options>("pointing") catch e { return cli.report(e) }
-  run(options) catch failure {
+  run(options) catch e {
+    // `print` and `save` catch their own errors, so one that gets here is from reading a file.
+    failure = match e {
+      Failure(failure) => failure
+      InvalidInput(invalid) => Failure { exit: :bad_input, message: invalid.message }
+      io.Error(unreadable) => Failure { exit: :bad_input, message: "{unreadable}" }
+    }
+
     io.print_error("pointing: {failure.message}")
     failure.exit.code
   }

@@ -1,7 +1,7 @@
 // Writes the file that the mount's software loads, and reads it back, perhaps edited by hand.
 import ./angle
+import ./input { InvalidInput }
 import ./model { Term, Terms }
-import ./sightings { InvalidInput }
 
 const heading = "# Pointing model, in arcseconds. True position = mount reading + corrections."
 
@@ -22,6 +22,14 @@ pub fn text(terms: Terms) -> Text {
 }
 
 pub fn term_value(terms: Terms, term: Term) -> Text { angle.in_tenths(terms[Int(term)]) }
+
+// A stray byte does no harm in a comment, and anywhere else its line is refused.
+pub fn from_bytes(bytes: [u8]) -> Terms { parse(bytes.utf8_lossy()) }
+
+pub fn is_model(bytes: [u8]) -> Bool {
+  _ = from_bytes(bytes) catch _ { return false }
+  true
+}
 
 pub fn parse(contents: Str) -> Terms {
   var values = Map<Term, F64>()

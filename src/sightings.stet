@@ -3,6 +3,7 @@ import csv
 import graph
 import time
 import ./angle { Angle, Latitude }
+import ./input { InvalidInput }
 import ./sky { Air, Celsius, Hectopascals, LocalPosition, Position, Site }
 
 // The side of the pier that the tube is on, as ASCOM names it. On the west, the mount has swung
@@ -125,12 +126,6 @@ pub fn Target.sighting(self, reading: Position) -> Sighting {
     mount: reading.local(@sidereal_time),
     pier: @pier,
   }
-}
-
-pub data InvalidInput { message: Text }
-
-InvalidInput is Shown {
-  fn text(self) -> Text { @message }
 }
 
 table Column  | is_required: Bool | expected: Str {
