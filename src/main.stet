@@ -1,4 +1,6 @@
 // Reads sightings, fits a pointing model to them, and reports it. Or aims at targets with a model.
+part destination
+
 import cli
 import io
 import ./aim
@@ -39,32 +41,6 @@ table Exit    | code: u8 {
 
 data Failure { exit: Exit, message: Text }
 
-// A refused fit writes nothing, and `run_fit` and `save` are the only way to write a file.
-claim before io.save_or_print(_, _) { rounds.settle returned _ }
-claim before io.save_or_print(_, _) { io.is_same_file returned false }
-claim never uses files except [files.read, io.save_or_print]
-claim never uses io.save_or_print except [save]
-claim never uses save except [run_fit]
-
-// Nothing is replaced unless the last look at it found an empty file, or a model.
-claim before io.save_or_print(out, _) {
-  out is some(path)
-    and (is_output_stream(path)
-      or (last io.stat(seen) returned found and seen == path and found?.kind != some(:file))
-      or (last io.read(seen, _) returned contents and seen == path and is_expendable(contents)))
-}
-
-spec fn is_expendable(contents: [u8]) -> Bool {
-  contents.is_empty()
-    or (contents.size <= 65_536 and model_file.parse(contents.utf8_lossy()) returns _)
-}
-
-// What's saved to one of these is added to the stream, even if the shell has sent that to a file.
-fn is_output_stream(path: Path) -> Bool {
-  path.display() is "/dev/stdout" | "/dev/stderr" | "/dev/fd/1" | "/dev/fd/2" | "/proc/self/fd/1"
-    | "/proc/self/fd/2"
-}
-
 fn read_bytes(source: Path?) -> List<u8> { io.reader_or_stdin(source).read_all() }
 
 // `rows` says what the file holds, for the message.
@@ -91,62 +67,7 @@ fn print(text: Str) {
   }
 }
 
-const standard_input: Path = "/dev/stdin"
-
-fn check_destination(source: Path?, destination: Path) {
-  is_sightings = would_replace_sightings(source, destination) catch e {
-    fail Failure { exit: :bad_input, message: "{e}" }
-  }
-
-  if is_sightings {
-    fail Failure { exit: :bad_input, message: "--out would replace the sightings" }
-  }
-}
-
-// Sightings may reach the tool through a pipe, or be another night's, so it isn't enough that the
-// destination is a different file from the source.
-fn would_replace_sightings(source: Path?, destination: Path) -> Bool {
-  io.is_same_file(source else standard_input, destination) or holds_sightings(destination)
-}
-
-// How far into a file to look for a header.
-const header_bytes = 65_536
-
-// Reading a pipe or a terminal would wait, and saving to one replaces nothing.
-fn is_ordinary_file(path: Path) -> Bool { io.stat(path)?.kind == some(:file) }
-
-fn holds_sightings(path: Path) -> Bool {
-  if not is_ordinary_file(path) { return false }
-  var start = List<u8>()
-  io.open(path).read_with(max_bytes: header_bytes, chunk => start.extend(chunk))
-  sightings.has_header(start)
-}
-
-fn check_replaceable(destination: Path) {
-  is_replaceable = may_replace(destination) catch e {
-    fail Failure { exit: :bad_input, message: "{e}" }
-  }
-
-  if not is_replaceable {
-    problem = "--out would replace \"{destination}\", which isn't a model"
-    fail Failure { exit: :bad_input, message: "{problem}: remove it or choose another name" }
-  }
-}
-
-const max_model_bytes = 65_536
-
-fn may_replace(path: Path) -> Bool {
-  if is_output_stream(path) or not is_ordinary_file(path) { return true }
-  contents = io.read(path, max_model_bytes) catch io.Error { reason: :too_large, .. } {
-    return false
-  }
-
-  contents.is_empty() or model_file.is_model(contents)
-}
-
 fn save(destination: Path, contents: Str) {
-  claim before io.save_or_print(path, _) { path == destination }
-
   io.save_or_print(destination, add => add(contents)) catch e {
     fail Failure { exit: :lost_output, message: "the model wasn't saved: {e}" }
   }
@@ -156,7 +77,23 @@ spec fn may_give(outcome: rounds.Outcome, options: Options) -> Bool {
   options.allow_poor or not Quality(outcome).is_poor()
 }
 
+spec fn is_expendable(contents: [u8]) -> Bool {
+  contents.is_empty()
+    or (contents.size <= 65_536 and model_file.parse(contents.utf8_lossy()) returns _)
+}
+
+// `run_fit` is the only way to write a file, so its claims about saving hold for the whole program.
+claim never uses files except [files.read, io.save_or_print]
+claim never uses io.save_or_print except [save]
+claim never uses save except [run_fit]
+
 fn run_fit(options: Options) {
+  // A refused fit writes nothing, and nor does a poor one, unless it's allowed.
+  claim before io.save_or_print(_, _) { rounds.settle returned _ }
+  claim before save(_, _) {
+    any rounds.settle(_) returned outcome { may_give(outcome, options) }
+  }
+
   // What's saved is the model that was fitted, and it goes where the astronomer asked.
   claim before save(path, contents) {
     options.out is some(out)
@@ -164,7 +101,10 @@ fn run_fit(options: Options) {
       and any rounds.settle(_) returned outcome { contents == model_file.text(outcome.fit.terms) }
   }
 
+  claim before io.save_or_print(path, _) { options.out is some(out) and path == out.path() }
+
   // It's never saved over the sightings.
+  claim before io.save_or_print(_, _) { io.is_same_file returned false }
   claim before save(path, _) {
     any io.is_same_file(first, second) returned is_same {
       not is_same and first == (options.sightings.path() else standard_input) and second == path
@@ -173,10 +113,21 @@ fn run_fit(options: Options) {
 
   claim before save(path, _) { holds_sightings(path) returned false }
 
-  // Any other file that mustn't be replaced is refused before fitting.
-  claim before rounds.settle(_) {
-    if options.out is some(out) { may_replace(out.path()) returned true }
+  // Nothing is replaced unless the last look at it found an empty file, or a model.
+  claim before io.save_or_print(out, _) {
+    out is some(path)
+      and (is_output_stream(path)
+        or (last io.stat(seen) returned found and seen == path and found?.kind != some(:file))
+        or (last io.read(seen, _) returned contents and seen == path and is_expendable(contents)))
   }
+
+  // Any other file is refused before fitting.
+  claim before rounds.settle(_) {
+    if options.out is some(out) { holds_non_model(out.path()) returned false }
+  }
+
+  // Success means that the model was saved, if that was asked for.
+  claim if succeeds and options.out is not none { io.save_or_print returned _ }
 
   // There's one fit, of the sightings that were read, so what's saved and what's printed agree.
   claim rounds.settle.calls.size <= 1
@@ -194,30 +145,22 @@ fn run_fit(options: Options) {
     }
   }
 
-  // Unless it's allowed, a poor fit is neither printed nor saved.
+  // Unless it's allowed, a poor fit isn't printed.
   claim before print(_) {
     any rounds.settle(_) returned outcome { may_give(outcome, options) }
   }
 
-  claim before save(_, _) {
-    any rounds.settle(_) returned outcome { may_give(outcome, options) }
-  }
-
-  // Any other fit goes on to be printed or saved.
+  // Any other fit goes on to be printed or saved, and success means that the report was printed.
   claim after rounds.settle(_) returned outcome {
     not may_give(outcome, options) or print called or save called
   }
 
-  // Success means that the report was printed, and that the model was saved if that was asked for.
   claim if succeeds { print returned _ }
-  claim if succeeds and options.out is not none { io.save_or_print returned _ }
 
   (source, destination) = (options.sightings.path(), options.out?.path())
-  if destination is some(path) { check_destination(source, path) }
+  if destination is some(path) { refuse_sightings(source, path) }
   all = sightings.parse(read_csv(source, "sightings"))
-
-  // This waits for the end of the input, since whatever sends that may be writing the file too.
-  if destination is some(path) { check_replaceable(path) }
+  if destination is some(path) { refuse_non_model(path) }
   outcome = fit_model(all)
   figures = Quality(outcome)
   if figures.is_poor() and not options.allow_poor {
