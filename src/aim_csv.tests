@@ -1,11 +1,11 @@
+import ./input_csv
 import ./model { Terms }
-import ./sightings
 
 // From the north pole, a star's altitude is its declination.
 fn answer_rows(rows: [Text], terms: Terms) -> List<Text> {
   header = "time,latitude,longitude,pressure,star,star_ra,star_dec,mount_ra,mount_dec,pier"
   cells = rows.map(row => "2027-01-07T21:00:00Z,90,0,0,{row}").join("\n")
-  targets = sightings.parse_targets("{header}\n{cells}")
+  targets = input_csv.parse_targets("{header}\n{cells}")
   text(targets.map(target => aim.answer(target, terms))).lines().map(line => "{line}")
 }
 

@@ -32,7 +32,7 @@ fn holds_sightings(path: Path) -> Bool {
   if not is_ordinary_file(path) { return false }
   var start = List<u8>()
   io.open(path).read_with(max_bytes: header_bytes, chunk => start.extend(chunk))
-  sightings.has_header(start)
+  input_csv.has_header(start)
 }
 
 const max_model_bytes = 65_536

@@ -7,6 +7,7 @@ import ./aim
 import ./aim_csv
 import ./fit
 import ./input { InvalidInput }
+import ./input_csv
 import ./model_file
 import ./quality { Quality }
 import ./report
@@ -132,7 +133,7 @@ fn run_fit(options: Options) {
   // There's one fit, of the sightings that were read, so what's saved and what's printed agree.
   claim rounds.settle.calls.size <= 1
   claim before rounds.settle(fitted) {
-    any sightings.parse(_) returned all { identical(fitted, all) }
+    any input_csv.parse_sightings(_) returned all { identical(fitted, all) }
   }
 
   claim before print(text) {
@@ -159,7 +160,7 @@ fn run_fit(options: Options) {
 
   (source, destination) = (options.sightings.path(), options.out?.path())
   if destination is some(path) { refuse_sightings(source, path) }
-  all = sightings.parse(read_csv(source, "sightings"))
+  all = input_csv.parse_sightings(read_csv(source, "sightings"))
   if destination is some(path) { refuse_non_model(path) }
   outcome = fit_model(all)
   figures = Quality(outcome)
@@ -181,7 +182,7 @@ fn run_aim(source: Path?, model_path: Path) -> Bool {
   // Nothing is printed until both files have been read. Then each target is answered, in order.
   claim before print(text) {
     any model_file.parse(_) returned terms {
-      any sightings.parse_targets(_) returned targets {
+      any input_csv.parse_targets(_) returned targets {
         text == aim_csv.text(targets.map(target => aim.answer(target, terms)))
       }
     }
@@ -190,7 +191,7 @@ fn run_aim(source: Path?, model_path: Path) -> Bool {
   claim if succeeds { print returned _ }
 
   terms = model_file.from_bytes(read_bytes(model_path))
-  targets = sightings.parse_targets(read_csv(source, "targets"))
+  targets = input_csv.parse_targets(read_csv(source, "targets"))
   answers = targets.map(target => aim.answer(target, terms))
   print(aim_csv.text(answers))
   answers.all(answer => answer.verdict is :aimed(_))

@@ -1,4 +1,5 @@
 import extra/space
+import ./input_csv
 import ./made_up { Night }
 import ./sky { LocalPosition }
 
@@ -59,7 +60,7 @@ test "copies of any sightings leave the model and its uncertainties as they were
 fn verdicts_at(longitudes: [Text]) -> List<Verdict> {
   rows = longitudes.map(longitude => "\n2027-01-06T21:00:00Z,51.5,{longitude},10,80,10.1,80.1")
   text = "time,latitude,longitude,star_ra,star_dec,mount_ra,mount_dec{rows.join("")}"
-  screen(sightings.parse(text)).map(entry => entry.verdict)
+  screen(input_csv.parse_sightings(text)).map(entry => entry.verdict)
 }
 
 // Writes a longitude that's in eighths of an arcsecond, either as D:M:S or, if it can, as degrees.

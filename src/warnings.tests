@@ -1,5 +1,6 @@
 import time
 import ./angle
+import ./input_csv
 import ./made_up { Night }
 import ./model { Terms }
 import ./nights
@@ -102,7 +103,7 @@ test "a wrong star is thrown out or warned of however often it's centred, or doe
   var made = copy right
   error = each(400, 1200, 3600)
   for at in 0..followed.size { mistake(edit made[at], west * error, north * error) }
-  read_back = sightings.parse(made_up.csv(made, gap))
+  read_back = input_csv.parse_sightings(made_up.csv(made, gap))
   outcome = rounds.settle(read_back) catch _ {
     // It has got the good ones thrown out, as in the test below, so there's no model to warn about.
     expect followed.size > 1 and rounds.settle(right).entries.count(it => it.is_kept()) > 12
@@ -166,7 +167,9 @@ test "a wrong star that costs good sightings is warned of, if there's a model" {
 // Returns the lines that are warned of, with these rows after the header and before the rest.
 fn unchecked_with(first: [Str], rest: [Str]) -> List<Int> {
   header = nights.wrong_twice.lines()[0]
-  unchecked_lines(rounds.settle(sightings.parse("{header}\n{first.join("\n")}\n{rest.join("\n")}")))
+  unchecked_lines(
+    rounds.settle(input_csv.parse_sightings("{header}\n{first.join("\n")}\n{rest.join("\n")}"))
+  )
 }
 
 test "sightings are of one star if their positions round alike, whatever their names" {
@@ -183,7 +186,7 @@ test "sightings are of one star if their positions round alike, whatever their n
 fn on_the_west(rows: [Text]) -> Outcome {
   east = nights.wrong_twice.lines()[..13]
   text = "{east[0]},equinox\n{rows.join("\n")}\n{east[1..].join(",\n")},"
-  rounds.settle(sightings.parse(text))
+  rounds.settle(input_csv.parse_sightings(text))
 }
 
 fn unchecked_on_the_west(rows: [Text]) -> List<Int> { unchecked_lines(on_the_west(rows)) }
