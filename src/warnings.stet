@@ -2,7 +2,8 @@
 // lost, and sides that may be swapped. None of those changes the fit.
 import ./fit
 import ./rounds { Entry, Outcome }
-import ./sightings { Aliases, PierSide }
+import ./sightings { PierSide }
+import ./stars { Grouping, StarId }
 
 // A sighting may be wrong by itself. But if it's of the wrong star, that star's other sightings are
 // likely to be too, so they can't vouch for it. Sightings are judged together by position of date,
@@ -11,9 +12,9 @@ pub fn unchecked_lines(outcome: Outcome) -> List<Int> {
   // Those are the only ones, and each is there once, in order.
   claim {
     all = outcome.entries.filter(entry => entry.is_kept())
-    found = sightings.find_aliases(outcome.entries.map(entry => entry.sighting))
+    found = stars.by_either_position(outcome.entries.map(entry => entry.sighting))
     unchecked = all.filter(entry => {
-      is_of_unchecked_star(outcome.fit, all, entry, Map())
+      is_of_unchecked_star(outcome.fit, all, entry, stars.by_position_of_date())
         or is_of_unchecked_star(outcome.fit, all, entry, found)
         or not can_check(outcome.fit, [entry])
     })
@@ -22,13 +23,14 @@ pub fn unchecked_lines(outcome: Outcome) -> List<Int> {
   }
 
   kept = outcome.entries.filter(entry => entry.is_kept())
-  aliases = sightings.find_aliases(outcome.entries.map(entry => entry.sighting))
-  positions = unchecked_stars(outcome.fit, kept, Map())
-  stars = unchecked_stars(outcome.fit, kept, aliases)
+  by_date = stars.by_position_of_date()
+  by_either = stars.by_either_position(outcome.entries.map(entry => entry.sighting))
+  unchecked_by_date = unchecked_stars(outcome.fit, kept, by_date)
+  unchecked_by_either = unchecked_stars(outcome.fit, kept, by_either)
   kept
     .filter(entry => {
-      positions.has(entry.sighting.star_id(Map()))
-        or stars.has(entry.sighting.star_id(aliases))
+      unchecked_by_date.has(by_date.star_of(entry.sighting))
+        or unchecked_by_either.has(by_either.star_of(entry.sighting))
         or not can_check(outcome.fit, [entry])
     })
     .map(entry => entry.sighting.line)
@@ -38,40 +40,40 @@ spec fn is_of_unchecked_star(
   fitted: fit.Fit,
   kept: [Entry],
   entry: Entry,
-  aliases: Aliases,
+  grouping: Grouping,
 ) -> Bool {
-  star = kept.filter(other => other.sighting.star_id(aliases) == entry.sighting.star_id(aliases))
+  star = kept.filter(other => grouping.star_of(other.sighting) == grouping.star_of(entry.sighting))
   star.size > 1 and not can_check(fitted, star)
 }
 
-fn unchecked_stars(fitted: fit.Fit, kept: [Entry], aliases: Aliases) -> Set<sightings.StarId> {
+fn unchecked_stars(fitted: fit.Fit, kept: [Entry], grouping: Grouping) -> Set<StarId> {
   claim every entry in kept {
-    result.has(entry.sighting.star_id(aliases))
-      == is_of_unchecked_star(fitted, kept, entry, aliases)
+    result.has(grouping.star_of(entry.sighting))
+      == is_of_unchecked_star(fitted, kept, entry, grouping)
   }
 
-  var stars = Set<sightings.StarId>()
-  groups = kept.group_by(entry => entry.sighting.star_id(aliases))
+  var unchecked = Set<StarId>()
+  groups = kept.group_by(entry => grouping.star_of(entry.sighting))
   prove every entry in kept {
-    groups.has(entry.sighting.star_id(aliases))
+    groups.has(grouping.star_of(entry.sighting))
       and identical(
-        groups[entry.sighting.star_id(aliases)],
-        kept.filter(other => other.sighting.star_id(aliases) == entry.sighting.star_id(aliases)),
+        groups[grouping.star_of(entry.sighting)],
+        kept.filter(other => grouping.star_of(other.sighting) == grouping.star_of(entry.sighting)),
       )
   }
 
   for star_id, entries in groups {
-    invariant every seen in stars { not _rest.has(seen) }
+    invariant every seen in unchecked { not _rest.has(seen) }
     invariant every seen, group in groups {
       if not _rest.has(seen) {
-        stars.has(seen) == (group.size > 1 and not can_check(fitted, group))
+        unchecked.has(seen) == (group.size > 1 and not can_check(fitted, group))
       }
     }
 
-    if entries.size > 1 and not can_check(fitted, entries) { stars.add(star_id) }
+    if entries.size > 1 and not can_check(fitted, entries) { unchecked.add(star_id) }
   }
 
-  stars
+  unchecked
 }
 
 fn can_check(fitted: fit.Fit, entries: [Entry]) -> Bool {

@@ -236,7 +236,7 @@ test "a J2000 position is warned of by its position of date too, and not if it c
   j2000 = Position { right_ascension: 0, declination: 0 }
   for edit sighting in made[..6] { sighting.j2000 = j2000 }
   outcome = rounds.settle(made)
-  expect unchecked_stars(outcome.fit, outcome.entries, sightings.find_aliases(made)).is_empty()
+  expect unchecked_stars(outcome.fit, outcome.entries, stars.by_either_position(made)).is_empty()
   expect unchecked_lines(outcome) == [2, 3, 4, 5]
 }
 

@@ -1,4 +1,5 @@
 import ./input_csv { header, row }
+import ./sky { Position }
 
 type Small = Int where 0 <= it <= 5
 
@@ -16,7 +17,7 @@ test "rows are of one star just if a chain of shared positions joins them" (
   rows: List<(Small, Small?, PierSide)>,
 ) {
   all = rows.map(((of_date, j2000, pier)) => sighting_of(of_date, j2000, pier))
-  aliases = find_aliases(all)
+  grouping = by_either_position(all)
   for start, sighting in all {
     joined = graph.reachable([start], from => {
       (of_date, j2000, pier) = rows[from]
@@ -27,7 +28,7 @@ test "rows are of one star just if a chain of shared positions joins them" (
     })
 
     for at, other in all {
-      expect (other.star_id(aliases) == sighting.star_id(aliases)) == joined.has(at)
+      expect (grouping.star_of(other) == grouping.star_of(sighting)) == joined.has(at)
     }
   }
 }
