@@ -4,6 +4,7 @@ import time
 import ./angle { Angle, Latitude }
 import ./input { InvalidInput }
 import ./sightings { PierSide, Sighting, Target }
+import ./sites { Longitudes }
 import ./sky { Air, Celsius, Hectopascals, LocalPosition, Position, Site }
 
 table Column  | is_required: Bool | expected: Str {
@@ -85,7 +86,7 @@ fn read_sighting(row: csv.Reader, edit longitudes: Longitudes) -> Sighting {
   }
 
   moment = read_time(row)
-  site = read_site_as_before(row, edit longitudes)
+  site = longitudes.as_first_read(read_site(row), read_cell(row, :longitude, angle.parse_exact))
   sidereal_time = site.sidereal_time(moment)
   air = read_air(row)
   (star, j2000) = read_star(row, moment)
@@ -145,17 +146,6 @@ fn read_site(row: csv.Reader) -> Site {
     latitude: read_cell(row, :latitude, parse_latitude),
     longitude: read_cell(row, :longitude, cell => angle.parse(cell, :degrees)),
   }
-}
-
-// What each longitude was rounded to, the first time that it was read.
-type Longitudes = Map<angle.Exact, Angle>
-
-// -2.58875 and 357.41125 are one site, but they end in half an arcsecond, and would be rounded
-// apart. So a longitude is read as it was the first time, however it's written.
-fn read_site_as_before(row: csv.Reader, edit longitudes: Longitudes) -> Site {
-  site = read_site(row)
-  exact = read_cell(row, :longitude, angle.parse_exact)
-  Site { ..site, longitude: longitudes.get_or_insert(exact, site.longitude) }
 }
 
 // Returns the star's position of date, and its J2000 position if that's what was written.

@@ -3,6 +3,7 @@ import ./angle
 import ./fit { Fit, min_sightings }
 import ./model { Observation, Terms }
 import ./sightings { PierSide, Sighting }
+import ./sites
 import ./sky { LocalPosition, Site }
 
 pub type Verdict = kept | below_horizon | repeat(of_line: Int) | outlier(round: Int)
@@ -136,8 +137,7 @@ fn screen(sightings: [Sighting]) -> List<Entry> {
 type Identity = (Site, LocalPosition, LocalPosition, PierSide)
 
 fn identity(sighting: Sighting) -> Identity {
-  site = Site { ..sighting.site, longitude: angle.wrap(sighting.site.longitude) }
-  (site, sighting.star, sighting.mount, sighting.pier)
+  (sites.id(sighting.site), sighting.star, sighting.mount, sighting.pier)
 }
 
 pub fn settle(sightings: [Sighting]) -> Outcome {
