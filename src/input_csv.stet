@@ -74,6 +74,25 @@ fn check_header(names: [Text], excused: [Column]) {
   }
 }
 
+// The cells that are read alike for a sighting and for a target.
+data Common {
+  line: Int,
+  name: Text,
+  moment: Moment,
+  site: Site,
+  air: Air,
+  star: Position,
+  j2000: Position?,
+}
+
+fn read_common(row: csv.Reader) -> Common {
+  moment = read_time(row)
+  site = read_site(row)
+  air = read_air(row)
+  (star, j2000) = read_star(row, moment)
+  Common { line: row.line, name: cell_text(row, :star), moment, site, air, star, j2000 }
+}
+
 fn read_sighting(row: csv.Reader, edit longitudes: Longitudes) -> Sighting {
   // The star is for the row's own time, and the mount's reading is never precessed.
   claim if succeeds {
@@ -85,14 +104,12 @@ fn read_sighting(row: csv.Reader, edit longitudes: Longitudes) -> Sighting {
       and result.mount == read_position(row, :mount_ra, :mount_dec).local(now)
   }
 
-  moment = read_time(row)
-  site = longitudes.as_first_read(read_site(row), read_cell(row, :longitude, angle.parse_exact))
+  Common { line, name, moment, site: written_site, air, star, j2000 } = read_common(row)
+  site = longitudes.as_first_read(written_site, read_cell(row, :longitude, angle.parse_exact))
   sidereal_time = site.sidereal_time(moment)
-  air = read_air(row)
-  (star, j2000) = read_star(row, moment)
   Sighting {
-    line: row.line,
-    name: cell_text(row, :star),
+    line,
+    name,
     site,
     air,
     right_ascension: star.right_ascension,
@@ -110,15 +127,12 @@ fn read_target(row: csv.Reader) -> Target {
     reading == read_position(row, :mount_ra, :mount_dec)
   }
 
-  moment = read_time(row)
-  site = read_site(row)
+  Common { line, name, moment, site, air, star, .. } = read_common(row)
   sidereal_time = site.sidereal_time(moment)
-  air = read_air(row)
-  (star, _) = read_star(row, moment)
   has_reading = reading_columns.any(column => not cell_text(row, column).is_empty())
   Target {
-    line: row.line,
-    name: cell_text(row, :star),
+    line,
+    name,
     site,
     air,
     sidereal_time,
