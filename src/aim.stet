@@ -28,6 +28,10 @@ pub fn answer(target: Target, terms: Terms) -> Answer {
 
   claim (result.miss is none) == (target.reading is none or target.altitude() < 0)
 
+  if target.is_below_horizon() {
+    return Answer { target, verdict: :below_horizon, miss: none }
+  }
+
   Answer { target, verdict: verdict(target, terms), miss: miss(target, terms) }
 }
 
@@ -36,7 +40,8 @@ pub fn answer(target: Target, terms: Terms) -> Answer {
 const largest_error = 1.01
 
 fn verdict(target: Target, terms: Terms) -> Verdict {
-  if target.altitude() < 0 { return :below_horizon }
+  proved require not target.is_below_horizon()
+
   star = target.site.refracted(target.local_star(), target.air)
   reading = model.readings_for(star, target.pier, terms).first() else return :out_of_reach
   position = reading.among_stars(target.sidereal_time)
@@ -48,6 +53,7 @@ fn verdict(target: Target, terms: Terms) -> Verdict {
 }
 
 fn miss(target: Target, terms: Terms) -> angle.Difference? {
-  if target.altitude() < 0 { return none }
+  proved require not target.is_below_horizon()
+
   Observation(target.sighting(try target.reading)).residual(terms).total
 }

@@ -25,7 +25,7 @@ pub data Sighting {
 
 pub fn Sighting.altitude(self) -> Int { @site.altitude(@star) }
 
-pub fn Sighting.is_below_horizon(self) -> Bool { @altitude() < 0 }
+pub fn Sighting.is_below_horizon(self) -> Bool { @site.is_below_horizon(@star) }
 
 // A star to send the mount to.
 pub data Target {
@@ -42,6 +42,8 @@ pub data Target {
 pub fn Target.local_star(self) -> LocalPosition { @star.local(@sidereal_time) }
 
 pub fn Target.altitude(self) -> Int { @site.altitude(@local_star()) }
+
+pub fn Target.is_below_horizon(self) -> Bool { @site.is_below_horizon(@local_star()) }
 
 // Returns the sighting that it would be, if the mount read this with the star centred.
 pub fn Target.sighting(self, reading: Position) -> Sighting {

@@ -89,6 +89,9 @@ pub fn Site.altitude(self, star: LocalPosition) -> Difference {
   angle.from_radians(latitude_of(@to_horizon().rotate(star.direction())))
 }
 
+// A star that only refraction would lift into view counts as below it.
+pub fn Site.is_below_horizon(self, star: LocalPosition) -> Bool { @altitude(star) < 0 }
+
 // Returns the direction in which a star is seen, once the air has lifted it toward the zenith.
 pub fn Site.refracted(self, star: LocalPosition, air: Air) -> Vec3<F64> {
   require @altitude(star) >= 0
