@@ -1,15 +1,12 @@
-import ./made_up { Night }
+import ./made_up { Night, Tenths }
 import ./sightings { PierSide }
 import ./sky { Air, Site }
-
-type Tenths = Int where -6_480_000 <= it <= 6_480_000
 
 test "any target is aimed within an arcsecond, or else has no position" (
   target: Target,
   tenths: [Tenths; 6],
 ) {
-  var terms = model.perfect_mount
-  for at, count in tenths { terms[at] = F64(count) / 10.0 }
+  terms = made_up.terms_of_tenths(tenths)
   answered = answer(target, terms)
   is_up = target.altitude() >= 0
   expect (answered.verdict is :below_horizon) == not is_up
@@ -28,7 +25,7 @@ test "a made-up mount is sent to the readings at which it centred its stars" (
   air: Air,
   sizes: [made_up.TermSize; 6],
 ) {
-  (terms, latitude) = (made_up.terms_of(sizes), if is_southern { -122_400 } else { 185_400 })
+  (terms, latitude) = (made_up.terms_of(sizes), made_up.latitude(is_southern))
   made = Night { seed, latitude, air, terms, near_pole: 10 }.sightings()
   for sighting in made {
     target = Target {

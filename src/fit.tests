@@ -25,9 +25,7 @@ test "wherever the search starts, CH, NP and ME end within a quarter turn" (
 ) {
   observations = made_up.observations(Night { seed }.sightings())
   if observations.size < min_sightings { panic("the test makes enough") }
-  var start = model.perfect_mount
-  for at, size in sizes { start[at] = F64(size) }
-  fit = least_squares(observations, start) catch _ { return }
+  fit = least_squares(observations, made_up.terms_of(sizes)) catch _ { return }
   expect [2, 3, 5].all(at => fit.terms[at].abs() <= 324_000.0)
 }
 

@@ -1,7 +1,10 @@
+import ./made_up
+
 pub const header = "time,latitude,longitude,star_ra,star_dec,mount_ra,mount_dec"
 
 // Sidereal time at Greenwich was then 463,456 arcseconds.
 pub const row = "1987-04-10T19:21:00Z,51.5,0,359.9,20,0.1,20.5"
+const row_site = Site { latitude: made_up.northern_latitude, longitude: 0 }
 
 fn problem(text: Str) -> Text {
   _ = parse_sightings(text) catch e { return e.message }
@@ -13,7 +16,7 @@ test "a row with just the required columns" {
   expect sighting == Sighting {
     line: 2,
     name: "",
-    site: Site { latitude: 185_400, longitude: 0 },
+    site: row_site,
     air: Air { pressure: 1010.0, temperature: 10.0 },
     right_ascension: 1_295_640,
     star: LocalPosition { hour_angle: 463_816, declination: 72_000 },
@@ -79,7 +82,7 @@ test "a target's reading may be left out, blank or filled in" {
   target = Target {
     line: 2,
     name: "",
-    site: Site { latitude: 185_400, longitude: 0 },
+    site: row_site,
     air: Air {},
     sidereal_time: 463_456,
     star: Position { right_ascension: 1_295_640, declination: 72_000 },

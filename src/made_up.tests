@@ -1,4 +1,5 @@
 // Makes up the sightings of a mount whose terms are known.
+import arrays
 import random
 import time
 import ./angle
@@ -11,10 +12,26 @@ pub const terms: Terms = [310.0, -240.0, 95.0, -60.0, 180.0, -420.0]
 // Up to two and a half degrees, which is far more than a first-order model could fit.
 pub type TermSize = Int where -9000 <= it <= 9000
 
-pub fn terms_of(sizes: [TermSize; 6]) -> Terms {
+pub fn terms_of(arcseconds: [Int]) -> Terms {
+  require arcseconds.size == model.term_count
+
   var made = model.perfect_mount
-  for at, size in sizes { made[at] = F64(size) }
+  for at, size in arcseconds { made[at] = F64(size) }
   made
+}
+
+// Any value that a model file is saved with, in tenths of an arcsecond.
+pub type Tenths = Int where -6_480_000 <= it <= 6_480_000
+
+pub fn terms_of_tenths(tenths: [Tenths; 6]) -> Terms {
+  arrays.map(terms_of(tenths), count => count / 10.0)
+}
+
+pub const northern_latitude = 51 * angle.degree + 30 * 60
+pub const southern_latitude = -34 * angle.degree
+
+pub fn latitude(is_southern: Bool) -> angle.Latitude {
+  if is_southern { southern_latitude } else { northern_latitude }
 }
 
 pub data Night {

@@ -577,7 +577,7 @@ test "a known mount is found with readings near either pole" (
   is_southern: Bool,
   sizes: [TermSize; 6],
 ) with scenarios {
-  (terms, latitude) = (made_up.terms_of(sizes), if is_southern { -122_400 } else { 185_400 })
+  (terms, latitude) = (made_up.terms_of(sizes), made_up.latitude(is_southern))
   made = Night { seed, latitude, terms, count: 60, near_pole: 20 }.sightings()
   with_tool(() => expect_all_on_target(made, terms))
 }
@@ -615,7 +615,7 @@ test "each sighting has its own site and air" with scenarios {
 
 test "a wrong star in the south is reported, with the way that it's off" with scenarios {
   var made = Night {
-    latitude: -122_400,
+    latitude: made_up.southern_latitude,
     count: 60,
     terms: model.perfect_mount,
     air: Air { pressure: 0.0 },

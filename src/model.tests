@@ -1,5 +1,5 @@
 import extra/dual { Dual }
-import ./made_up { TermSize }
+import ./made_up { Tenths, TermSize }
 import ./sky { Air, Site }
 
 // From the pole, every star with a positive declination is up.
@@ -121,8 +121,7 @@ test "upright terms point the mount in the same way" (
   mount: LocalPosition,
   pier: PierSide,
 ) {
-  var terms = perfect_mount
-  for at, size in sizes { terms[at] = F64(size) }
+  terms = made_up.terms_of(sizes)
   observation = observe(LocalPosition { hour_angle: 0, declination: 0 }, mount, pier)
   expect (observation.pointing(upright(terms)) - observation.pointing(terms)).length() < 1e-12
 }
@@ -197,8 +196,7 @@ test "the exact steps give the model's pointing, for terms of any size" (
   mount: LocalPosition,
   pier: PierSide,
 ) {
-  var terms = perfect_mount
-  for at, size in sizes { terms[at] = F64(size) }
+  terms = made_up.terms_of(sizes)
   expect exact_gap(terms, mount, pier) < 1e-6
 }
 
@@ -282,15 +280,12 @@ fn expect_reachable(terms: Terms, mount: LocalPosition, pier: PierSide) {
   }
 }
 
-type Tenths = Int where -6_480_000 <= it <= 6_480_000
-
 test "wherever a reading points is in reach, for terms of any size" (
   tenths: [Tenths; 6],
   mount: LocalPosition,
   pier: PierSide,
 ) {
-  var terms = perfect_mount
-  for at, count in tenths { terms[at] = F64(count) / 10.0 }
+  terms = made_up.terms_of_tenths(tenths)
   expect_reachable(terms, mount, pier)
 }
 

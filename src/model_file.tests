@@ -1,3 +1,5 @@
+import ./made_up { Tenths }
+
 const example: Str = embed "../examples/mount.model"
 
 fn problem(contents: Str) -> Text {
@@ -12,11 +14,8 @@ test "a term is rounded to a tenth, and is never a negative zero" {
   expect term_value(terms, :collimation) == "-12.3"
 }
 
-type Tenths = Int where -6_480_000 <= it <= 6_480_000
-
 test "a saved model reads back" (tenths: [Tenths; 6]) {
-  var terms = model.perfect_mount
-  for at, count in tenths { terms[at] = F64(count) / 10.0 }
+  terms = made_up.terms_of_tenths(tenths)
   expect parse(text(terms)) == terms
 }
 

@@ -267,9 +267,14 @@ test "any mount is found from any window on the sky" (
   span: Span,
   reach: Reach,
 ) {
-  var terms = model.perfect_mount
-  for at, size in [index_errors[0], index_errors[1], tilts[0], tilts[1]] { terms[at] = F64(size) }
-  (terms[4], terms[5]) = (F64(polar_errors[0]), F64(polar_errors[1]))
+  terms = made_up.terms_of([
+    index_errors[0],
+    index_errors[1],
+    tilts[0],
+    tilts[1],
+    polar_errors[0],
+    polar_errors[1],
+  ])
   var made = Night {
     seed,
     flips,
