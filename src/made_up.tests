@@ -151,6 +151,43 @@ pub fn turned(x: F64, y: F64, by: F64) -> (F64, F64) {
   (x * by.cos() - y * by.sin(), x * by.sin() + y * by.cos())
 }
 
+// Joins two lists, and numbers their lines afresh.
+pub fn in_one_file(first: [Sighting], second: [Sighting]) -> List<Sighting> {
+  var made = first + second
+  for at, edit sighting in made { sighting.line = at + 2 }
+  made
+}
+
+// Moves the reading, as centring the wrong star would.
+pub fn mistake(edit sighting: Sighting, west: Int, north: Int) {
+  sighting.mount.hour_angle = angle.wrap(sighting.mount.hour_angle + west)
+  sighting.mount.declination += north
+}
+
+// A night that keeps to low declinations, on a mount that doesn't flip.
+pub fn low_night(seed: u64, count: Int = 16) -> Night {
+  declinations = (-20 * angle.degree, 35 * angle.degree)
+  Night { seed, count, noise: 10.0, flips: false, declinations }
+}
+
+// The same night, with its stars at declinations from `degrees` to 80.
+pub fn Night.in_the_north(self, degrees: Int = 60) -> Night {
+  Night { ..self, declinations: (degrees * angle.degree, 80 * angle.degree) }
+}
+
+// Returns one sighting in the north, whose hour angle is off by `error`, and then a low night.
+pub fn lone_northern_star(
+  seed: u64,
+  error: Int,
+  others: Int = 16,
+  degrees_north: Int = 60,
+) -> List<Sighting> {
+  south = low_night(seed, others)
+  var made = in_one_file(south.in_the_north(degrees_north).sightings()[..1], south.sightings())
+  mistake(edit made[0], error, 0)
+  made
+}
+
 pub fn observations(made: [Sighting]) -> List<Observation> {
   made.map(sighting => {
     if sighting.is_below_horizon() { panic("a made-up star is up") }

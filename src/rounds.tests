@@ -1,5 +1,5 @@
 import extra/space
-import ./made_up { Night }
+import ./made_up { Night, lone_northern_star }
 import ./sky { LocalPosition }
 
 fn lines_with(entries: [Entry], is_wanted: fn(Verdict) -> Bool) -> List<Int> {
@@ -101,26 +101,8 @@ test "a wrong star is found if it's one of just three on its side of the pier" {
   expect settle(made).outlier_lines() == [made[0].line]
 }
 
-// Returns 17 sightings from a mount that doesn't flip. Only the first is in the north, and its
-// hour angle is off by `error`.
-fn lone_northern_star(seed: u64, error: Int) -> List<Sighting> {
-  south = Night {
-    seed,
-    count: 16,
-    noise: 10.0,
-    flips: false,
-    declinations: (-20 * angle.degree, 35 * angle.degree),
-  }
-
-  north = Night { ..south, count: 1, declinations: (60 * angle.degree, 80 * angle.degree) }
-  var made = north.sightings() + south.sightings()
-  made[0].line = 99
-  made[0].mount.hour_angle = angle.wrap(made[0].mount.hour_angle + error)
-  made
-}
-
 test "a lone wrong star doesn't get the good ones thrown out" {
-  expect settle(lone_northern_star(3711, angle.degree)).outlier_lines() == [99]
+  expect settle(lone_northern_star(3711, angle.degree)).outlier_lines() == [2]
 }
 
 test "a lone star that's degrees off is thrown out, on every night" {

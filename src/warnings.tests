@@ -1,7 +1,7 @@
 import time
 import ./angle
 import ./input_csv
-import ./made_up { Night }
+import ./made_up { Night, in_one_file, mistake }
 import ./model { Terms }
 import ./nights
 import ./report { text_of }
@@ -9,29 +9,12 @@ import ./rounds { TooFew }
 import ./sightings { Sighting }
 import ./sky { Position }
 
-// Joins two lists, and numbers their lines afresh.
-fn in_one_file(first: [Sighting], second: [Sighting]) -> List<Sighting> {
-  var made = first + second
-  for at, edit sighting in made { sighting.line = at + 2 }
-  made
-}
-
 fn is_flagged(outcome: Outcome, at: Int) -> Bool {
   not outcome.entries[at].is_kept() or text_of(outcome).contains("can't check line {at + 2}.")
 }
 
 test "a wrong star doesn't go unnoticed if it's the only one in the north" {
-  south = Night {
-    seed: u64(each(0..20)),
-    count: 19,
-    noise: 10.0,
-    flips: false,
-    declinations: (-20 * angle.degree, 35 * angle.degree),
-  }
-
-  north = Night { ..south, count: 1, declinations: (70 * angle.degree, 80 * angle.degree) }
-  var made = in_one_file(north.sightings(), south.sightings())
-  made[0].mount.hour_angle = angle.wrap(made[0].mount.hour_angle + 3600)
+  made = made_up.lone_northern_star(u64(each(0..20)), error: 3600, others: 19, degrees_north: 70)
   expect is_flagged(rounds.settle(made), 0)
 }
 
@@ -41,26 +24,14 @@ type Few = Int where 1 <= it <= 3
 // Returns a night in the south, and stars that stand apart from it: in the north, or across the
 // pier.
 fn stars_apart(seed: u64, is_across_pier: Bool) -> (Night, List<Sighting>) {
-  south = Night {
-    seed,
-    count: 16,
-    noise: 10.0,
-    flips: false,
-    declinations: (-20 * angle.degree, 35 * angle.degree),
-  }
-
+  south = made_up.low_night(seed)
   apart = if is_across_pier {
     Night { seed: seed +% 1, count: 30, noise: 10.0 }.sightings().filter(it => it.pier == :west)
   } else {
-    Night { ..south, declinations: (60 * angle.degree, 80 * angle.degree) }.sightings()
+    south.in_the_north().sightings()
   }
 
   (south, apart)
-}
-
-fn mistake(edit sighting: Sighting, west: Int, north: Int) {
-  sighting.mount.hour_angle = angle.wrap(sighting.mount.hour_angle + west)
-  sighting.mount.declination += north
 }
 
 fn does_little_harm(outcome: Outcome, right: [Sighting]) -> Bool {
