@@ -1,3 +1,4 @@
+import ./input { problem }
 import ./made_up
 
 pub const header = "time,latitude,longitude,star_ra,star_dec,mount_ra,mount_dec"
@@ -5,11 +6,6 @@ pub const header = "time,latitude,longitude,star_ra,star_dec,mount_ra,mount_dec"
 // Sidereal time at Greenwich was then 463,456 arcseconds.
 pub const row = "1987-04-10T19:21:00Z,51.5,0,359.9,20,0.1,20.5"
 const row_site = Site { latitude: made_up.northern_latitude, longitude: 0 }
-
-fn problem(text: Str) -> Text {
-  _ = parse_sightings(text) catch e { return e.message }
-  "no problem"
-}
 
 test "a row with just the required columns" {
   [sighting] = parse_sightings("{header}\n{row}\n") else panic("there's one row")
@@ -47,36 +43,37 @@ test "a longitude that ends in half an arcsecond is rounded as its first row has
 }
 
 test "a wrong header is refused" {
-  expect problem("") == "the header has no time column"
-  expect problem(header.replace(",mount_dec", "")) == "the header has no mount_dec column"
-  expect problem("{header},peir").starts_with(`the column "peir" isn't one of time, latitude,`)
-  expect problem("{header},Time") != "no problem"
+  expect problem(parse_sightings, "") == "the header has no time column"
+  expect problem(parse_sightings, header.replace(",mount_dec", ""))
+    == "the header has no mount_dec column"
+  expect problem(parse_sightings, "{header},peir")
+    .starts_with(`the column "peir" isn't one of time, latitude,`)
+  expect problem(parse_sightings, "{header},Time") != "no problem"
 }
 
 test "a wrong cell is refused, with its line and column" {
-  expect problem("{header}\n{row}\n{row.replace("51.5", "90.1")}")
+  expect problem(parse_sightings, "{header}\n{row}\n{row.replace("51.5", "90.1")}")
     == `line 3: latitude is "90.1", but has to be degrees or D:M:S, from -90 to 90`
-  expect problem("{header}\n{row.replace("Z", "")}").starts_with("line 2: time is")
-  expect problem("{header}\n{row.replace("359.9", "-1")}").starts_with("line 2: star_ra is")
-  expect problem("{header}\n{row.replace("20.5", "")}").starts_with("line 2: mount_dec is")
-  expect problem("{header},pier\n{row},north").starts_with("line 2: pier is")
-  expect problem("{header},pressure\n{row},101325").starts_with("line 2: pressure is")
-  expect problem("{header},temperature\n{row},-273").starts_with("line 2: temperature is")
-  expect problem("{header}\n{row},1").contains("line 2")
+  expect problem(parse_sightings, "{header}\n{row.replace("Z", "")}").starts_with("line 2: time is")
+  expect problem(parse_sightings, "{header}\n{row.replace("359.9", "-1")}")
+    .starts_with("line 2: star_ra is")
+  expect problem(parse_sightings, "{header}\n{row.replace("20.5", "")}")
+    .starts_with("line 2: mount_dec is")
+  expect problem(parse_sightings, "{header},pier\n{row},north").starts_with("line 2: pier is")
+  expect problem(parse_sightings, "{header},pressure\n{row},101325")
+    .starts_with("line 2: pressure is")
+  expect problem(parse_sightings, "{header},temperature\n{row},-273")
+    .starts_with("line 2: temperature is")
+  expect problem(parse_sightings, "{header}\n{row},1").contains("line 2")
 }
 
 test "a sighting's side can't be auto" {
-  expect problem("{header},pier\n{row},auto")
+  expect problem(parse_sightings, "{header},pier\n{row},auto")
     == `line 2: pier is "auto", but has to be east or west`
 }
 
 const target_header = "time,latitude,longitude,star_ra,star_dec"
 const target_row = "1987-04-10T19:21:00Z,51.5,0,359.9,20"
-
-fn target_problem(text: Str) -> Text {
-  _ = parse_targets(text) catch e { return e.message }
-  "no problem"
-}
 
 test "a target's reading may be left out, blank or filled in" {
   target = Target {
@@ -106,22 +103,26 @@ test "auto is west just if the star's hour angle is negative" (hour_angle: angle
 }
 
 test "half a reading is refused, and so is a reading with auto" {
-  expect target_problem("{header}\n{target_row},0.1,").starts_with(`line 2: mount_dec is ""`)
-  expect target_problem("{header}\n{target_row},,20.5").starts_with(`line 2: mount_ra is ""`)
-  expect target_problem("{target_header},mount_ra\n{target_row},0.1")
+  expect problem(parse_targets, "{header}\n{target_row},0.1,")
     .starts_with(`line 2: mount_dec is ""`)
-  expect target_problem("{header},pier\n{row},auto")
+  expect problem(parse_targets, "{header}\n{target_row},,20.5")
+    .starts_with(`line 2: mount_ra is ""`)
+  expect problem(parse_targets, "{target_header},mount_ra\n{target_row},0.1")
+    .starts_with(`line 2: mount_dec is ""`)
+  expect problem(parse_targets, "{header},pier\n{row},auto")
     == `line 2: pier is "auto", but has to be east or west when there's a reading`
 }
 
 test "targets are refused for a wrong header or cell, but not for having no rows" {
   expect parse_targets(target_header) == []
-  expect target_problem("") == "the header has no time column"
-  expect target_problem(header.replace(",star_dec", "")) == "the header has no star_dec column"
-  expect target_problem("{target_header},peir").starts_with(`the column "peir" isn't one of`)
-  expect target_problem("{target_header},pier\n{target_row},north")
+  expect problem(parse_targets, "") == "the header has no time column"
+  expect problem(parse_targets, header.replace(",star_dec", ""))
+    == "the header has no star_dec column"
+  expect problem(parse_targets, "{target_header},peir")
+    .starts_with(`the column "peir" isn't one of`)
+  expect problem(parse_targets, "{target_header},pier\n{target_row},north")
     == `line 2: pier is "north", but has to be east, west or auto`
-  expect target_problem("{target_header}\n{target_row},1").contains("line 2")
+  expect problem(parse_targets, "{target_header}\n{target_row},1").contains("line 2")
 }
 
 test "a JNow or blank equinox changes nothing" {
@@ -134,7 +135,7 @@ test "any other equinox is refused, with its line and column" {
   cell = each("2000", "B1950", "J2000.0", "J 2000", "now")
   text = "{header},equinox\n{row},J2000\n{row},{cell}"
   message = "line 3: equinox is \"{cell}\", but has to be J2000 or JNow"
-  expect problem(text) == message and target_problem(text) == message
+  expect problem(parse_sightings, text) == message and problem(parse_targets, text) == message
 }
 
 type Year = Int where 0 <= it <= 9999

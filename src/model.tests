@@ -2,14 +2,15 @@ import extra/dual { Dual }
 import ./made_up { Tenths, TermSize }
 import ./sky { Air, Site }
 
-// From the pole, every star with a positive declination is up.
+// The site is the north pole by default, where every star with a positive declination is up.
 fn observe(
   star: LocalPosition,
   mount: LocalPosition,
   pier: PierSide = :east,
   pressure: sky.Hectopascals = 0.0,
+  latitude: angle.Latitude = angle.quarter_turn,
 ) -> Observation {
-  site = Site { latitude: angle.quarter_turn, longitude: 0 }
+  site = Site { latitude, longitude: 0 }
   sighting = Sighting {
     line: 2,
     name: "",
@@ -79,22 +80,9 @@ fn is_axis_toward(hour_angle: angle.Difference, term: Term, latitude: angle.Lati
   pole = latitude.sign() * angle.quarter_turn
   star = LocalPosition { hour_angle, declination: pole - latitude.sign() * 600 }
   mount = LocalPosition { hour_angle: 0, declination: pole }
-  site = Site { latitude, longitude: 0 }
-  sighting = Sighting {
-    line: 2,
-    name: "",
-    site,
-    air: Air { pressure: 0.0 },
-    right_ascension: 0,
-    star,
-    mount,
-    pier: :east,
-  }
-
-  if sighting.is_below_horizon() { panic("the test's star is up") }
   var terms = perfect_mount
   terms[Int(term)] = 600.0
-  Observation(sighting).residual(terms).total == 0
+  observe(star, mount, latitude: latitude).residual(terms).total == 0
 }
 
 test "the polar axis is east of and below the north pole, but west of and above the south pole" {

@@ -1,11 +1,7 @@
+import ./input { problem }
 import ./made_up { Tenths }
 
 const example: Str = embed "../examples/mount.model"
-
-fn problem(contents: Str) -> Text {
-  _ = parse(contents) catch e { return e.message }
-  "no problem"
-}
 
 test "a term is rounded to a tenth, and is never a negative zero" {
   terms: Terms = [-0.04, 12.36, -12.34, 0.0, 0.0, 0.0]
@@ -27,19 +23,20 @@ test "a model may be edited by hand" {
 
 test "a missing or repeated term is refused, by its name" {
   code = each(Term.all).code
-  expect problem(example.replace("{code}=", "# {code}=")) == "the model has no {code}"
-  expect problem("{example}{code}=1") == "line 8 of the model: {code} is given twice"
+  expect problem(parse, example.replace("{code}=", "# {code}=")) == "the model has no {code}"
+  expect problem(parse, "{example}{code}=1") == "line 8 of the model: {code} is given twice"
 }
 
 test "a line that isn't a term's is refused, by its number" {
   name = each("TF", "ch", "", "C H")
-  expect problem("{example}\n{name}=1")
+  expect problem(parse, "{example}\n{name}=1")
     == "line 9 of the model: \"{name}\" isn't one of IH, ID, CH, NP, MA, ME"
-  expect problem(example.replace("CH=", "CH ")) == `line 4 of the model: "CH 93.7" isn't NAME=value`
+  expect problem(parse, example.replace("CH=", "CH "))
+    == `line 4 of the model: "CH 93.7" isn't NAME=value`
 }
 
 test "a value has to be a number within half a turn" {
   value = each("", "648000.1", "-648000.1", "1e999", "nan", "inf", "93,7", "1=2", "93.7 # new")
-  expect problem(example.replace("93.7", value))
+  expect problem(parse, example.replace("93.7", value))
     == "line 4 of the model: CH is \"{value}\", but has to be a number from -648000 to 648000"
 }
