@@ -528,34 +528,39 @@ test "whatever fails, the model file is the old one or the new one" with scenari
   with_tool(() => check_all_or_nothing("night.csv --out old.model"))
 }
 
+// The parts of a report that differ between nights. Each residual is a row from East to Verdict.
+data Findings { warnings: List<Text>, residuals: List<Text> }
+
 // Runs the tool on the sightings of a mount whose terms are known. The report and the model file
-// have to agree, and to be right up to the rounding of the readings. Returns the report's
-// residuals.
-fn expect_mount_is_found(
-  made: [sightings.Sighting],
-  known: Terms,
-  warning: Str = "",
-) -> List<Text> {
+// have to agree, and to be right up to the rounding of the readings.
+fn expect_mount_is_found(made: [sightings.Sighting], known: Terms) -> Findings {
   ran = run_command("- --out new.model", input: made_up.csv(made))
   expect ran.exit_code == 0 and ran.stderr == ""
-  (summary, some(rest)) = ran.stdout.cut_text("{warning}\nTerm") else panic("there's that warning")
-  unwarned = "{summary}\nTerm{rest}"
-  (printed, saved) =
-    (unwarned.lines(), (read_file("new.model") else "").lines().map(line => "{line}"))
-  expect printed.size == 12 + made.size and saved.size == 7
+  paragraphs = ran.stdout.split_text("\n\n").list()
+  [summary, .., term_table, residual_table] = paragraphs else panic("a report has those")
+  (term_rows, residual_rows) = (term_table.lines(), residual_table.lines())
+  saved = read_file("new.model") else ""
+  expect summary.lines().size == 2 and term_rows.size == 7 and residual_rows.size == 1 + made.size
+  expect term_table.starts_with("Term") and saved.lines().size == 7
   for at, code in ["IH", "ID", "CH", "NP", "MA", "ME"] {
-    row = printed[4 + at].words().list()
-    expect row[0] == code and saved[1 + at] == "{code}={row[1]}"
+    row = term_rows[1 + at].words().list()
+    expect row[0] == code and saved.lines()[1 + at] == "{code}={row[1]}"
     expect row[1].to_float() is some(value) and value.is_near(known[at], 1.0)
   }
 
-  printed[12..].map(row => row.words().list()[2..].join(" "))
+  Findings {
+    warnings: paragraphs[1..paragraphs.size - 2].map(paragraph => "{paragraph}"),
+    residuals: residual_rows[1..].map(row => row.words().list()[2..].join(" ")),
+  }
 }
 
-fn expect_all_on_target(made: [sightings.Sighting], known: Terms, warning: Str = "") {
-  for residual in expect_mount_is_found(made, known, warning) {
-    expect residual.ends_with(" 0 kept") or residual.ends_with(" 1 kept")
-  }
+fn Findings.are_all_on_target(self) -> Bool {
+  @residuals.all(residual => residual.ends_with(" 0 kept") or residual.ends_with(" 1 kept"))
+}
+
+fn expect_clean_fit(made: [sightings.Sighting], known: Terms) {
+  found = expect_mount_is_found(made, known)
+  expect found.are_all_on_target() and found.warnings == []
 }
 
 type Southern = angle.Latitude where it < 0
@@ -569,7 +574,7 @@ test "a known mount is found from a southern site, in any air" (
 ) with scenarios {
   terms = made_up.terms_of(sizes)
   made = Night { seed, latitude, longitude, air, terms, count: 60 }.sightings()
-  with_tool(() => expect_all_on_target(made, terms))
+  with_tool(() => expect_clean_fit(made, terms))
 }
 
 test "a known mount is found with readings near either pole" (
@@ -579,7 +584,7 @@ test "a known mount is found with readings near either pole" (
 ) with scenarios {
   (terms, latitude) = (made_up.terms_of(sizes), made_up.latitude(is_southern))
   made = Night { seed, latitude, terms, count: 60, near_pole: 20 }.sightings()
-  with_tool(() => expect_all_on_target(made, terms))
+  with_tool(() => expect_clean_fit(made, terms))
 }
 
 test "a reading that an index error takes over the pole is used" with scenarios {
@@ -597,9 +602,13 @@ test "a reading that an index error takes over the pole is used" with scenarios 
   // choose.
   expect made.any(sighting => sighting.pier == :west)
   expect made.count(it => (it.pier == :west) != (it.star.hour_angle < 0)) > 30
-  warning =
-    "\nWarning: east and west may be swapped. A star that's still rising usually has pier west.\n"
-  with_tool(() => expect_all_on_target(made, terms, warning))
+  with_tool(() => {
+    found = expect_mount_is_found(made, terms)
+    expect found.are_all_on_target()
+    expect found.warnings == [
+      "Warning: east and west may be swapped. A star that's still rising usually has pier west.",
+    ]
+  })
 }
 
 test "each sighting has its own site and air" with scenarios {
@@ -610,7 +619,7 @@ test "each sighting has its own site and air" with scenarios {
     air: Air { pressure: 600.0 },
   }
 
-  with_tool(() => expect_all_on_target(Night {}.sightings() + mountain.sightings(), made_up.terms))
+  with_tool(() => expect_clean_fit(Night {}.sightings() + mountain.sightings(), made_up.terms))
 }
 
 test "a wrong star in the south is reported, with the way that it's off" with scenarios {
@@ -623,7 +632,8 @@ test "a wrong star in the south is reported, with the way that it's off" with sc
 
   made[0].mount.declination += 3600
   with_tool(() => {
-    residuals = expect_mount_is_found(made, model.perfect_mount)
+    Findings { warnings, residuals } = expect_mount_is_found(made, model.perfect_mount)
+    expect warnings == []
     expect residuals[0] == "0 3600 3600 outlier in round 1"
     expect residuals[1..].all(row => row == "0 0 0 kept")
   })

@@ -1,4 +1,8 @@
 // Nights that the owner sent in, with what the tool should print for them.
+//
+// - A `_report` is the report alone, which is all that's printed with --out.
+// - A `_printed` is what's printed without --out: the report, a blank line and the model file.
+// - A `_rows` has no header, and goes after `east_only`.
 
 // The only star on the west of the pier was centred twice, and both times it was 6 arcminutes off.
 pub const wrong_twice: Str = """
