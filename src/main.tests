@@ -1,8 +1,6 @@
 // These tests run the real main on a simulated machine. This file has the example and damaged
 // input, and the helpers for the main_*.tests files, which each take one part of the command.
-import server/scenarios {
-  CommandResult, check_all_or_nothing, read_file, run_command, start_command, write_file,
-}
+import server/scenarios { CommandResult, run_command, write_file }
 import ./nights
 
 // The example was made up outside this program, for a mount whose terms are 310, -240, 95, -60, 180
