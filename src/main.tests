@@ -53,6 +53,15 @@ test "the example is reported, from a file or standard input" with scenarios {
   })
 }
 
+const readme: Str = embed "../README.md"
+
+test "README.md shows the example as it's printed" {
+  for shown in [example_report, example_model, example_aimed] {
+    indented = shown.lines().map(line => if line.is_empty() { "" } else { "    {line}" })
+    expect readme.contains("\n\n{indented.join("\n")}\n\n")
+  }
+}
+
 test "a repeat is printed with its own residual, and the line that it repeats" with scenarios {
   with_tool(() => {
     expect run_command("-", input: nights.never_synced)
