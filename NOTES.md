@@ -15,65 +15,64 @@ None.
    warning.
 7. The model file holds the terms that were printed. `--out` never replaces anything but a model or an
    empty file, and a refused fit leaves my old model as it was.
-8. Unless I allow it, a poor fit is never printed or saved, and my old model stays.
-9. A fit that isn't poor is never refused as poor, and `--allow-poor` changes nothing about it.
-10. By the model, every position I'm given points within one arcsecond of the refracted target, on
-    the side shown.
-11. I'm never given a position for a target below the horizon, and always for any other that's in
+8. Unless I allow it, a poor fit is never printed or saved. A fit that isn't poor is never refused as
+   poor, and `--allow-poor` changes nothing about it.
+9. By the model, every position I'm given points within one arcsecond of the refracted target, on the
+   side shown. A J2000 target is taken at its rounded position of date.
+10. I'm never given a position for a target below the horizon, and always for any other that's in
     reach.
-12. Aiming changes no file.
-13. A J2000 star is fitted, or aimed at, within one arcsecond of where the IAU 1976 angles put it at
-    that row's time, before refraction. No other position is precessed.
+11. Aiming changes no file.
+12. A J2000 star is fitted, or aimed at, within one arcsecond of where the IAU 1976 angles put its
+    rounded position at that row's time, before refraction. No other position is precessed.
 
 ## Other rules
+These are the ones that neither SPEC.md nor README.md gives.
+
+### Reading
 - Every angle that's read is rounded to a whole arcsecond. An exact half goes away from zero, unless
   floating-point error leaves it just short, as it does 0.14125 degrees. A difference of exactly half
   a turn is positive.
-- Rule 13 is measured from the J2000 position once it's rounded. Its position of date is rounded too,
-  and that's the target of rule 10, and the star that the horizon, `auto` and repeats go by.
-- Refraction is Saemundsson's formula. Sidereal time is the mean one, with UTC taken for UT1.
-- The horizon is judged before refraction, so a star that only refraction lifts into view is rejected.
-- The model file is `NAME=value` lines, and its terms mean the exact rotations. The tool doesn't warn
-  when first-order corrections would do worse than the printed residuals.
-- An outlier's residual is over 7 medians and over 5 arcseconds, though now and then that loses a good
-  sighting. The median of an even number of residuals is the larger of the two in the middle.
-- Each sighting of a star counts when outliers are judged, however many times it's centred.
-- Each round judges outliers against a fit that gives far-off sightings less weight, so that wrong
-  stars can't hide one another. That fit goes without a sighting that the others can't check, if it's
-  more than 7 medians from where they put it, allowing for how unsure they are there. The printed
-  terms and residuals come from the plain fit.
-- A sighting that the others can't check is kept and warned of. That's one where the terms would take
-  up more than three quarters of an error in it. The exit code is still 0.
-- Kept sightings with the same position of date and pier side, once rounded, are of one star,
-  whatever their names. A right ascension of 360 is 0. If the terms would take up more than three
-  quarters of an error that they all share, each gets that warning too. No line is warned of twice.
-- If rows on one side of the pier give one J2000 position several positions of date, the kept
-  sightings at all of those are also judged as one star, whichever equinox they're written in.
-- The warnings about a lost side and about swapped sides come after those about unchecked lines, in
-  that order, and change nothing else. Each sighting of a star counts toward the half.
-- A fit is poor if its RMS miss with the model is over 120.0, or any term's uncertainty is over 600.0.
-  Both are judged as the report prints them, so 120.0 isn't poor. Only the final fit is judged.
-- A poor fit is refused like any other. The message gives each figure that's over, with its limit and
-  what to do about it, and names `--allow-poor`.
-- With `--allow-poor`, a poor fit is printed and saved, with `Warning: this fit is poor.` straight
-  under the RMS line. The model file has no such mark. The option lifts no other refusal.
-- The mount needn't have been synced: IH and ID may be of any size, and are given within half a turn.
-  Of the sets of terms that point the mount alike, it's the one with CH, NP and ME within 90 degrees.
-- A row repeats an earlier one if it has the same site, pier side, and hour angles and declinations of
-  the star and the mount. Its name and air don't matter. The same star at another time is a new sighting.
-- Longitudes that are whole turns apart, before or after rounding, are one site. If two ways of
-  writing one would round apart, as -2.58875 and 357.41125 do, the sightings all go by the first.
-- The residual of an outlier or a repeat is printed too. A sighting below the horizon has none.
-- A fit is also refused if the sightings can't tell the terms apart, as usually happens if they share
-  one declination, or if the terms don't converge.
 - One cell that can't be read, or a column with an unknown name, refuses the whole file.
 - Each sighting uses its own site and air. All are taken to be of one setup of the mount.
-- `--out` says that it would replace the sightings if the file is the input, or if its first 64 KB
-  name all the required columns. It also refuses a file that it can't read to find out.
-- Whether that file is a model is judged once the sightings have been read, so a mistake in them is
-  reported first. A change to it during the fit isn't noticed. A file of blank lines isn't empty.
-- `/dev/stdout` and `/dev/stderr` count as devices even if they're sent to a file, which is only added
-  to. So do 1 and 2 in `/dev/fd` or `/proc/self/fd`. Any other link is judged by the file behind it.
+- Refraction is Saemundsson's formula. Sidereal time is the mean one, with UTC taken for UT1.
+- The horizon is judged before refraction, so a star that only refraction lifts into view is rejected.
+- A row repeats an earlier one if it has the same site, pier side, and hour angles and declinations of
+  the star and the mount. Its name and air don't matter, and the same star at another time is a new
+  sighting. Longitudes are one site if they're whole turns apart before or after rounding. If two ways
+  of writing one would round apart, as -2.58875 and 357.41125 do, the sightings all go by the first.
+
+### Fitting
+- The mount needn't have been synced: IH and ID may be of any size, and are given within half a turn.
+  Of the sets of terms that point the mount alike, it's the one with CH, NP and ME within 90 degrees.
+- The weighted fit that outliers are judged against goes without a sighting that the others can't
+  check, if it's more than 7 medians from where they put it, allowing for how unsure they are there.
+  The median of an even number of residuals is the larger of the two in the middle. Each sighting of
+  a star counts when outliers are judged, however many times it's centred.
+- A repeat's residual is printed too.
+- Only the final fit is judged poor or not, and by its figures as they're printed, so 120.0 isn't poor.
+  The refusal gives each figure that's over with its limit, and names `--allow-poor`. That option lifts
+  no other refusal. It puts `Warning: this fit is poor.` straight under the RMS line, and no mark in
+  the model file.
+
+### Warning
+- Kept sightings on one side of the pier are of one star if they have the same rounded position of
+  date, whatever their names. A right ascension of 360 is 0. If rows on that side give one J2000
+  position several positions of date, the kept sightings at all of those are also judged as one star,
+  whichever equinox they're written in. Each of a star's lines is warned of if the terms would take up
+  more than three quarters of an error that they all share.
+- The warnings about unchecked lines come first, then a lost side, and then swapped sides. Each
+  sighting of a star counts toward the half that brings that last one.
+
+### Saving
+- `--out` is checked twice, and a file that can't be read for a check is refused. Before the input is
+  read, the file is taken for sightings if it's the input itself, or if its first 64 KB name all the
+  required columns. Whether it's a model or empty is judged after the input is read, so a mistake
+  there is reported first. A file of blank lines isn't empty, and a change during the fit isn't
+  noticed. For that second check, `/dev/stdout`, `/dev/stderr`, and 1 and 2 in `/dev/fd` or
+  `/proc/self/fd` are devices even if they're sent to a file, which is only added to. Any other link
+  is judged by the file behind it.
+
+### Aiming
 - A model that's read has its names in capitals. A value may have a sign or an exponent, but no comment
   after it. A `#` line may be indented, and needn't be UTF-8. The model is checked before the targets.
 - `auto` is east for a star that's on the meridian, whether above the pole or below it.
