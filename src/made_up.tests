@@ -1,5 +1,4 @@
 // Makes up the sightings of a mount whose terms are known.
-import arrays
 import random
 import time
 import ./angle
@@ -24,7 +23,9 @@ pub fn terms_of(arcseconds: [Int]) -> Terms {
 pub type Tenths = Int where -6_480_000 <= it <= 6_480_000
 
 pub fn terms_of_tenths(tenths: [Tenths; 6]) -> Terms {
-  arrays.map(terms_of(tenths), count => count / 10.0)
+  var made = terms_of(tenths)
+  for edit term in made { term /= 10.0 }
+  made
 }
 
 pub const northern_latitude = 51 * angle.degree + 30 * 60
